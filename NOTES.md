@@ -1,0 +1,15 @@
+# Notes
+
+## Open questions
+SPEC.md leaves these open. Each has the answer that the package gives today.
+- **Which month-end rules?** Five: clamp, keep to the end of the month, first of the next month, spill over, and refuse. None is a default.
+- **Is a day always 86,400 seconds?** Yes. There are no time zones or leap seconds, so simplifying turns seconds into days.
+- **Does "never longer, but sometimes equal" depend on the start?** Yes. One month against 31 days has two outcomes, so it's dependent.
+
+## Rules that must always hold
+1. Adding the period found between two dates to the first gives the second, under every month-end rule.
+2. Simplifying never turns days into months or months into days, and never changes where a period ends.
+3. When comparison says that the order depends on the start, its two dates show different outcomes.
+4. When comparison says shorter, equal or longer, no starting date shows otherwise.
+5. A date moves by exactly the period, and only the month-end rule that I chose decides a short month.
+6. I get an exact answer or a failure. Nothing is wrapped, rounded or dropped, and nothing crashes.
