@@ -10,6 +10,7 @@ const months_per_year = 12
 const days_per_week = 7
 const seconds_per_minute = 60
 const seconds_per_hour = 3600
+const seconds_per_day = 86_400
 
 // A length of time. Each count has its own sign, so a period can be "a month less a day".
 //
@@ -95,6 +96,24 @@ pub fn Period.negated(self) -> Period fails Overflow {
   @times(-1)
 }
 
+// Moves whole days out of the seconds, and gives the days and the seconds the same sign. The months
+// are left alone, however many days there are.
+pub fn Period.simplified(self) -> Period fails Overflow {
+  spec total = @days * 86_400 + @seconds
+  claim succeeds == fits_in_int(total / 86_400)
+  claim if succeeds {
+    result.months == @months and result.days * 86_400 + result.seconds == total
+  }
+
+  claim if succeeds { result.is_simple() }
+
+  fixed = @fixed_seconds()
+  from_wide_counts(@months, fixed / seconds_per_day, fixed % seconds_per_day)
+}
+
+// The length of the days and the seconds together, which is the same from every start.
+fn Period.fixed_seconds(self) -> i128 { i128(@days) * seconds_per_day + @seconds }
+
 fn from_wide_counts(months: i128, days: i128, seconds: i128) -> Period fails Overflow {
   Period { months: narrow(months), days: narrow(days), seconds: narrow(seconds) }
 }
@@ -103,6 +122,10 @@ fn narrow(count: i128) -> Int fails Overflow { Int.of(count) else fail Overflow 
 
 pub spec fn Period.has_counts(self, months: Int, days: Int, seconds: Int) -> Bool {
   @months == months and @days == days and @seconds == seconds
+}
+
+pub spec fn Period.is_simple(self) -> Bool {
+  @days >= 0 and 0 <= @seconds < 86_400 or @days <= 0 and -86_400 < @seconds <= 0
 }
 
 pub spec fn counts_fit(months: Int, days: Int, seconds: Int) -> Bool {

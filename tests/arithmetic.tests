@@ -33,3 +33,25 @@ test "only the answer has to fit" {
   expect Period { days: -1 }.minus(Period { days: smallest }) == Period { days: largest }
   expect Period.of(weeks: largest / 7 + 1, days: -7) == Period { days: largest }
 }
+
+test "simplifying moves whole days out of the seconds" {
+  expect Period.of(hours: 49).simplified() == Period { days: 2, seconds: 3600 }
+  expect Period.of(hours: -49).simplified() == Period { days: -2, seconds: -3600 }
+  expect Period.of(hours: 24).simplified() == Period { days: 1 }
+}
+
+test "simplifying gives the days and the seconds one sign" {
+  expect Period { days: 1, seconds: -1 }.simplified() == Period { seconds: 86_399 }
+  expect Period { days: -2, seconds: 1 }.simplified() == Period { days: -1, seconds: -86_399 }
+}
+
+test "simplifying never trades days for months" {
+  // The last of these is 400 years, which have the same number of days from any start.
+  period = Period { months: each(-1, 0, 1), days: each(-1, 30, 31, 365, 146_097) }
+  expect period.simplified() == period
+}
+
+test "simplifying fails only if the days don't fit" {
+  expect Period { days: largest, seconds: 86_399 }.simplified() succeeds
+  expect Period { days: largest, seconds: 86_400 }.simplified() fails Overflow {}
+}
