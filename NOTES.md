@@ -13,3 +13,7 @@ SPEC.md leaves these open. Each has the answer that the package gives today.
 4. When comparison says shorter, equal or longer, no starting date shows otherwise.
 5. A date moves by exactly the period, and only the month-end rule that I chose decides a short month.
 6. I get an exact answer or a failure. Nothing is wrapped, rounded or dropped, and nothing crashes.
+
+## Other rules
+- When a call has several reasons to fail, part of a day comes first, then a refused day, and then the range of years.
+- Only the end has to be in the years 0 to 9999. The months may pass outside them if the days come back.

@@ -6,6 +6,10 @@ pub module
 
 must not panic
 
+part parts/calendar, parts/applying, parts/terms, proofs/calendar
+
+import time { Date }
+
 const months_per_year = 12
 const days_per_week = 7
 const seconds_per_minute = 60
@@ -119,17 +123,3 @@ fn from_wide_counts(months: i128, days: i128, seconds: i128) -> Period fails Ove
 }
 
 fn narrow(count: i128) -> Int fails Overflow { Int.of(count) else fail Overflow {} }
-
-pub spec fn Period.has_counts(self, months: Int, days: Int, seconds: Int) -> Bool {
-  @months == months and @days == days and @seconds == seconds
-}
-
-pub spec fn Period.is_simple(self) -> Bool {
-  @days >= 0 and 0 <= @seconds < 86_400 or @days <= 0 and -86_400 < @seconds <= 0
-}
-
-pub spec fn counts_fit(months: Int, days: Int, seconds: Int) -> Bool {
-  fits_in_int(months) and fits_in_int(days) and fits_in_int(seconds)
-}
-
-pub spec fn fits_in_int(count: Int) -> Bool { -(1 << 63) <= count < 1 << 63 }

@@ -1,0 +1,61 @@
+// The terms that the claims are written in. None of this is built, and the code shares none of it.
+
+part of periods
+
+pub spec fn Period.has_counts(self, months: Int, days: Int, seconds: Int) -> Bool {
+  @months == months and @days == days and @seconds == seconds
+}
+
+pub spec fn Period.is_simple(self) -> Bool {
+  @days >= 0 and 0 <= @seconds < 86_400 or @days <= 0 and -86_400 < @seconds <= 0
+}
+
+pub spec fn counts_fit(months: Int, days: Int, seconds: Int) -> Bool {
+  fits_in_int(months) and fits_in_int(days) and fits_in_int(seconds)
+}
+
+pub spec fn fits_in_int(count: Int) -> Bool { -(1 << 63) <= count < 1 << 63 }
+
+// Months are numbered from January of the year 0, and go on without end in both directions.
+pub spec fn month_number(date: Date) -> Int { date.year * 12 + date.month - 1 }
+
+pub spec fn month_size(month: Int) -> Int {
+  time.month_length(month.floor_div(12), month.floor_mod(12) + 1)
+}
+
+// The day on which a month begins, counted from 1970-01-01. `months_follow_on` and
+// `agrees_with_std` show that this is the Gregorian calendar.
+pub spec fn month_start(month: Int) -> Int {
+  opaque
+  year = month.floor_div(12)
+  months_done = month.floor_mod(12)
+  leap_days = (year + 3).floor_div(4) - (year + 99).floor_div(100) + (year + 399).floor_div(400)
+  february_lacks = if months_done < 2 { 0 } else if time.is_leap_year(year) { 1 } else { 2 }
+  (year * 365 + leap_days) + ((months_done * 367 + 5) / 12 - february_lacks) - 719_528
+}
+
+pub spec fn is_refused(start: Date, months: Int, rule: MonthEnd) -> Bool {
+  rule == :refuse and start.day > month_size(month_number(start) + months)
+}
+
+// The day that is `months` after `start`, counted from 1970-01-01.
+pub spec fn day_after(start: Date, months: Int, rule: MonthEnd) -> Int {
+  month = month_number(start) + months
+  same_day = month_start(month) + start.day - 1
+  last_day = month_start(month) + month_size(month) - 1
+  match rule {
+    :clamp => min(same_day, last_day)
+    :keep_end if start.day == month_size(month_number(start)) => last_day
+    :keep_end => min(same_day, last_day)
+    :first_of_next => min(same_day, last_day + 1)
+    :spill | :refuse => same_day
+  }
+}
+
+// The seconds from `start` to the end of the period.
+pub spec fn Period.length(self, start: Date, rule: MonthEnd) -> Int {
+  (day_after(start, @months, rule) + @days - time.epoch_day(start)) * 86_400 + @seconds
+}
+
+// Whether a day, counted from 1970-01-01, is in the years 0 to 9999.
+pub spec fn is_in_range(day: Int) -> Bool { -719_528 <= day <= 2_932_896 }
