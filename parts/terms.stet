@@ -52,6 +52,14 @@ pub spec fn day_after(start: Date, months: Int, rule: MonthEnd) -> Int {
   }
 }
 
+// Whether adding `months` to `start` is allowed, and stops somewhere from `start` to `end`.
+pub spec fn months_fit(start: Date, months: Int, end: Date, rule: MonthEnd) -> Bool {
+  from = time.epoch_day(start)
+  to = time.epoch_day(end)
+  not is_refused(start, months, rule)
+    and min(from, to) <= day_after(start, months, rule) <= max(from, to)
+}
+
 // The seconds from `start` to the end of the period.
 pub spec fn Period.length(self, start: Date, rule: MonthEnd) -> Int {
   (day_after(start, @months, rule) + @days - time.epoch_day(start)) * 86_400 + @seconds

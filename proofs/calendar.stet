@@ -17,3 +17,43 @@ proof fn calendar_repeats(month: Int, cycles: Int) {
   claim month_start(month + cycles * 4800) == month_start(month) + cycles * 146_097
   claim month_size(month + cycles * 4800) == month_size(month)
 }
+
+proof fn months_are_in_order(earlier: Int, later: Int) {
+  claim if earlier < later {
+    month_start(later) >= month_start(earlier) + month_size(earlier) + (later - earlier - 1) * 28
+  }
+
+  decreases max(later - earlier, 0)
+
+  if earlier < later {
+    months_are_in_order(earlier, later - 1)
+    months_follow_on(later - 1)
+  }
+}
+
+proof fn months_keep_direction(start: Date, months: Int, rule: MonthEnd) {
+  claim (day_after(start, months, rule) - time.epoch_day(start)).sign() == months.sign()
+  claim if months == 0 { not is_refused(start, months, rule) }
+
+  agrees_with_std(start)
+  months_are_in_order(month_number(start), month_number(start) + months)
+  months_are_in_order(month_number(start) + months, month_number(start))
+}
+
+// Months that fit between two dates lead toward the end, and at most one month beyond it.
+proof fn months_that_fit(start: Date, months: Int, end: Date, rule: MonthEnd) {
+  require months_fit(start, months, end, rule)
+
+  spec apart = month_number(end) - month_number(start)
+  claim if time.epoch_day(start) <= time.epoch_day(end) {
+    0 <= months <= apart
+  } else {
+    apart - 1 <= months <= 0
+  }
+
+  agrees_with_std(start)
+  agrees_with_std(end)
+  months_keep_direction(start, months, rule)
+  months_are_in_order(month_number(end), month_number(start) + months)
+  months_are_in_order(month_number(start) + months, month_number(end))
+}
