@@ -5,6 +5,7 @@ SPEC.md leaves these open. Each has the answer that the package gives today.
 - **Which month-end rules?** Five: clamp, keep to the end of the month, first of the next month, spill over, and refuse. None is a default.
 - **Is a day always 86,400 seconds?** Yes. There are no time zones or leap seconds, so simplifying turns seconds into days.
 - **Does "never longer, but sometimes equal" depend on the start?** Yes. One month against 31 days has two outcomes, so it's dependent.
+- **What is the period between moments that differ by part of a second?** A failure, since rounding would break rule 1.
 
 ## Rules that must always hold
 1. Adding the period found between two dates to the first gives the second, under every month-end rule.
@@ -15,5 +16,5 @@ SPEC.md leaves these open. Each has the answer that the package gives today.
 6. I get an exact answer or a failure. Nothing is wrapped, rounded or dropped, and nothing crashes.
 
 ## Other rules
-- When a call has several reasons to fail, part of a day comes first, then a refused day, and then the range of years.
+- When a call has several reasons to fail, they come in this order: a given moment that's out of range, part of a day or of a second, a refused day, an end that's out of range.
 - Only the end has to be in the years 0 to 9999. The months may pass outside them if the days come back.

@@ -6,7 +6,7 @@ pub module
 
 must not panic
 
-part parts/calendar, parts/applying, parts/between, parts/terms, proofs/calendar
+part parts/calendar, parts/applying, parts/between, parts/moments, parts/terms, proofs/calendar
 
 import time { Date }
 

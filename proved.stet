@@ -12,10 +12,26 @@ pub proof fn between_leads_to_the_end(start: Date, end: Date, rule: MonthEnd) {
   }
 }
 
+// The same holds for moments.
+pub proof fn between_moments_leads_to_the_end(start: Moment, end: Moment, rule: MonthEnd) {
+  claim if Period.between_moments(start, end, rule) returns period {
+    period.add_to_moment(start, rule) == end
+  }
+}
+
 // A simplified period ends on the same date as the original, or fails in the same way.
 pub proof fn simplifying_keeps_the_end(period: Period, start: Date, rule: MonthEnd) {
   claim if period.simplified() returns simple {
     (if period.add_to(start, rule) returns end { simple.add_to(start, rule) == end })
       and (if period.add_to(start, rule) fails problem { simple.add_to(start, rule) fails problem })
+  }
+}
+
+pub proof fn simplifying_keeps_the_moment(period: Period, start: Moment, rule: MonthEnd) {
+  claim if period.simplified() returns simple {
+    (if period.add_to_moment(start, rule) returns end { simple.add_to_moment(start, rule) == end })
+      and (if period.add_to_moment(start, rule) fails problem {
+        simple.add_to_moment(start, rule) fails problem
+      })
   }
 }

@@ -2,14 +2,16 @@
 
 part of periods
 
-// Why a period couldn't be applied.
+// Why a period couldn't be applied or found.
 pub type DateError =
   // The rule is `:refuse`, and the month that was reached is too short for the starting day.
   | no_such_day
-  // The answer is outside the years 0 to 9999.
+  // A date or a moment is outside the years 0 to 9999.
   | out_of_range
   // The period's seconds aren't a whole number of days, so a date would lose some of them.
   | part_of_a_day
+  // Two moments aren't a whole number of seconds apart, so no period leads from one to the other.
+  | part_of_a_second
 
 DateError is Shown {
   fn text(self) -> LogLine {
@@ -17,12 +19,13 @@ DateError is Shown {
       :no_such_day => "that month has no such day"
       :out_of_range => "the date is outside the years 0 to 9999"
       :part_of_a_day => "part of a day can't be added to a date"
+      :part_of_a_second => "the moments aren't a whole number of seconds apart"
     }
   }
 }
 
 // Returns the date on which the period ends, if it begins on `start`. The months are added first,
-// all at once, and then the days and the seconds.
+// all at once, and then the days and the seconds. For part of a day, use `add_to_moment`.
 pub fn Period.add_to(self, start: Date, rule: MonthEnd) -> Date fails DateError {
   spec end = day_after(start, @months, rule) + @days + @seconds / 86_400
   claim if @seconds % 86_400 != 0 {

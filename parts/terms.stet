@@ -67,3 +67,8 @@ pub spec fn Period.length(self, start: Date, rule: MonthEnd) -> Int {
 
 // Whether a day, counted from 1970-01-01, is in the years 0 to 9999.
 pub spec fn is_in_range(day: Int) -> Bool { -719_528 <= day <= 2_932_896 }
+
+// The same, for the microseconds since 1970.
+pub spec fn is_moment_in_range(micros: Int) -> Bool {
+  is_in_range(micros.floor_div(86_400_000_000))
+}

@@ -54,6 +54,7 @@ test "each failure says what went wrong" {
   expect "{DateError.no_such_day}" == "that month has no such day"
   expect "{DateError.out_of_range}" == "the date is outside the years 0 to 9999"
   expect "{DateError.part_of_a_day}" == "part of a day can't be added to a date"
+  expect "{DateError.part_of_a_second}" == "the moments aren't a whole number of seconds apart"
 }
 
 test "adding agrees with the model around the turn of a century" (
