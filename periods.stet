@@ -6,7 +6,14 @@ pub module
 
 must not panic
 
-part parts/calendar, parts/applying, parts/between, parts/moments, parts/terms, proofs/calendar
+part parts/calendar
+part parts/applying
+part parts/between
+part parts/moments
+part parts/comparing
+part parts/terms
+part proofs/calendar
+part proofs/comparing
 
 import time { Date }
 

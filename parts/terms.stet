@@ -65,6 +65,28 @@ pub spec fn Period.length(self, start: Date, rule: MonthEnd) -> Int {
   (day_after(start, @months, rule) + @days - time.epoch_day(start)) * 86_400 + @seconds
 }
 
+// How `a` compares with `b` when both begin on `start`, or none if the rule refuses either.
+pub spec fn outcome(a: Period, b: Period, start: Date, rule: MonthEnd) -> Order? {
+  if is_refused(start, a.months, rule) or is_refused(start, b.months, rule) { return none }
+  if a.length(start, rule) < b.length(start, rule) { return :shorter }
+  if a.length(start, rule) > b.length(start, rule) { return :longer }
+  :equal
+}
+
+pub spec fn Example.shows(self, a: Period, b: Period, rule: MonthEnd) -> Bool {
+  outcome(a, b, @start, rule) == @order
+}
+
+// Whether every start that has an outcome has one from `low` to `high`.
+pub spec fn stays_within(a: Period, b: Period, rule: MonthEnd, low: Order, high: Order) -> Bool {
+  every start: Date { is_within(outcome(a, b, start, rule), low, high) }
+}
+
+pub spec fn is_within(found: Order?, low: Order, high: Order) -> Bool {
+  order = found else return true
+  Int(low) <= Int(order) <= Int(high)
+}
+
 // Whether a day, counted from 1970-01-01, is in the years 0 to 9999.
 pub spec fn is_in_range(day: Int) -> Bool { -719_528 <= day <= 2_932_896 }
 

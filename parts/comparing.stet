@@ -1,0 +1,114 @@
+// Comparing two periods, from one start or from all of them.
+
+part of periods
+
+// How one period compares with another, when both begin on the same date.
+pub type Order = shorter | equal | longer
+
+// A starting date, and how the first period compares with the second from there.
+pub data Example { start: Date, order: Order }
+
+// How one period compares with another, over all starting dates.
+pub type Comparison =
+  | shorter
+  | equal
+  | longer
+  // The examples are the two extremes, with the shorter outcome first. So if the second one is
+  // `:equal`, the period is never longer, and if the first is, it's never shorter.
+  | depends(Example, Example)
+
+// Compares this period with `other`, when both begin on `start`. It works even if they end outside
+// the years 0 to 9999, and fails only with `:no_such_day`.
+pub fn Period.compare_from(self, other: Period, start: Date, rule: MonthEnd) -> Order
+    fails DateError {
+  claim if outcome(self, other, start, rule) is some(order) {
+    succeeds and result == order
+  } else {
+    fails :no_such_day
+  }
+
+  @order_from(other, start, rule) else fail :no_such_day
+}
+
+// Compares this period with `other` from every starting date. Under `:refuse`, a start that's
+// refused for either period has no outcome, and is left out.
+pub fn Period.compare(self, other: Period, rule: MonthEnd) -> Comparison {
+  claim match result {
+    :shorter => stays_within(self, other, rule, :shorter, :shorter)
+    :equal => stays_within(self, other, rule, :equal, :equal)
+    :longer => stays_within(self, other, rule, :longer, :longer)
+    :depends(low, high) => stays_within(self, other, rule, low.order, high.order)
+  }
+
+  claim if result is :depends(low, high) {
+    Int(low.order) < Int(high.order)
+      and low.shows(self, other, rule)
+      and high.shows(self, other, rule)
+  }
+
+  (low, high) = @extremes(other, rule)
+  if low.order != high.order { return :depends(low, high) }
+
+  match low.order {
+    :shorter => :shorter
+    :equal => :equal
+    :longer => :longer
+  }
+}
+
+// Any 400 years have every outcome. These ones give examples that look familiar.
+const first_sample_year = 2000
+
+// Returns the first samples at which this period is at its shortest and at its longest, next to
+// `other`.
+fn Period.extremes(self, other: Period, rule: MonthEnd) -> (Example, Example) {
+  claim result.0.shows(self, other, rule) and result.1.shows(self, other, rule)
+  claim stays_within(self, other, rule, result.0.order, result.1.order)
+
+  var start = Date { year: first_sample_year, month: 1, day: 1 }
+  first_order = @order_from(other, start, rule) else panic("every month has a first day")
+  var low = Example { start, order: first_order }, high = low
+
+  while start.year < first_sample_year + years_per_cycle {
+    invariant low.shows(self, other, rule) and high.shows(self, other, rule)
+    invariant every sample: Date {
+      if is_sample(sample) and sample < start {
+        is_within(outcome(self, other, sample, rule), low.order, high.order)
+      }
+    }
+
+    if @order_from(other, start, rule) is some(order) {
+      if Int(order) < Int(low.order) { low = Example { start, order } }
+      if Int(order) > Int(high.order) { high = Example { start, order } }
+    }
+
+    start = next_sample(start)
+  }
+
+  proof samples_cover_every_start(self, other, rule, low.order, high.order)
+  (low, high)
+}
+
+// No rule touches a day before the 28th, so the first of a month stands for all of those.
+fn next_sample(date: Date) -> Date {
+  require date.year < 9999
+  claim date < result and result.year <= date.year + 1
+  claim every sample: Date {
+    if is_sample(sample) and sample < result { sample <= date }
+  }
+
+  if days_left_in_month(date) > 0 { return date.with_day(max(date.day + 1, 28)) }
+  date.with_day(1).plus_months(1) else panic("it's before the year 9999")
+}
+
+fn Period.order_from(self, other: Period, start: Date, rule: MonthEnd) -> Order? {
+  claim result == outcome(self, other, start, rule)
+
+  length = try @seconds_from(start, rule)
+  other_length = try other.seconds_from(start, rule)
+  order_of(length - other_length)
+}
+
+fn order_of(difference: i128) -> Order {
+  if difference < 0 { :shorter } else if difference == 0 { :equal } else { :longer }
+}

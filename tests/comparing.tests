@@ -1,0 +1,85 @@
+import periods { Example, MonthEnd, Order, Period }
+import ./model { date, walk }
+
+const month = Period { months: 1 }
+
+fn example(start: Str, order: Order) -> Example { Example { start: date(start), order } }
+
+// The outcomes that a comparison says are the extremes.
+fn extremes(a: Period, b: Period, rule: MonthEnd) -> (Order, Order) {
+  match a.compare(b, rule) {
+    :shorter => (:shorter, :shorter)
+    :equal => (:equal, :equal)
+    :longer => (:longer, :longer)
+    :depends(low, high) => (low.order, high.order)
+  }
+}
+
+fn months_against_days(months: Int, days: Int, rule: MonthEnd) -> (Order, Order) {
+  extremes(Period { months }, Period { days }, rule)
+}
+
+test "whether a month is longer than thirty days depends on the start" {
+  expect month.compare(Period { days: 30 }, :clamp)
+    == :depends(example("2000-01-31", :shorter), example("2000-01-01", :longer))
+}
+
+test months_against_days {
+  1, 27, :clamp            => (:longer, :longer)
+  1, 28, :clamp            => (:equal, :longer)
+  1, 31, :clamp            => (:shorter, :equal)
+  1, 32, :clamp            => (:shorter, :shorter)
+  -1, -27, :spill          => (:shorter, :shorter)
+  12, 365, :clamp          => (:equal, :longer)
+  // Four years lack a leap day only around a year such as 2100.
+  48, 1461, :clamp         => (:shorter, :equal)
+  4800, 146_097, :keep_end => (:equal, :equal)
+}
+
+test "a single second can settle the order" {
+  expect month.compare(Period { days: 28, seconds: -1 }, :clamp) == :longer
+  expect month.compare(Period { days: 31, seconds: 1 }, :clamp) == :shorter
+  expect Period { days: 1 }.compare(Period.of(hours: 24), :clamp) == :equal
+}
+
+test "comparing from one start" {
+  thirty_days = Period { days: 30 }
+  expect month.compare_from(thirty_days, date("2027-02-01"), :clamp) == :shorter
+  expect month.compare_from(thirty_days, date("2027-04-01"), :clamp) == :equal
+  expect month.compare_from(thirty_days, date("9999-12-31"), :clamp) == :longer
+  expect month.compare_from(thirty_days, date("2027-01-31"), :refuse) fails :no_such_day
+  expect thirty_days.compare_from(month, date("2027-01-31"), :refuse) fails :no_such_day
+}
+
+test "the largest periods can be compared" {
+  largest = Period { months: Int.max_value(), days: Int.max_value(), seconds: Int.max_value() }
+  smallest = Period { months: Int.min_value(), days: Int.min_value(), seconds: Int.min_value() }
+  expect largest.compare(smallest, :clamp) == :longer
+  expect extremes(largest, largest.plus(Period { months: -1 }), :clamp) == (:longer, :longer)
+}
+
+type ShortMonths = Int where -13 <= it <= 13
+type NearTie = Int where -4 <= it <= 4
+
+// Periods this short show all of their outcomes within the years that are tried here.
+test "comparing agrees with the model on every day of six years" (
+  months: ShortMonths,
+  other_months: ShortMonths,
+  offset: NearTie,
+  rule: MonthEnd,
+) {
+  set_time_limit(120s)
+  days = (months - other_months) * 365 / 12 + offset
+  var seen = List<Order>()
+  for start in date("2026-01-01").through(date("2031-12-31")) {
+    end = walk(start, months, 0, rule) else continue
+    other_end = walk(start, other_months, days, rule) else continue
+    seen.push_unique(
+      if end < other_end { :shorter } else if end == other_end { :equal } else { :longer }
+    )
+  }
+
+  in_order = Order.all.filter(order => seen.has(order))
+  expect extremes(Period { months }, Period { months: other_months, days }, rule)
+    == (in_order[0], in_order[in_order.size - 1])
+}
