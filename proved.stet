@@ -35,3 +35,33 @@ pub proof fn simplifying_keeps_the_moment(period: Period, start: Moment, rule: M
       })
   }
 }
+
+// A caller who adds both periods to a date never sees an outcome that the comparison ruled out.
+pub proof fn adding_bears_out_a_comparison(a: Period, b: Period, start: Date, rule: MonthEnd) {
+  claim if a.add_to(start, rule) returns a_end and b.add_to(start, rule) returns b_end {
+    match a.compare(b, rule) {
+      :shorter => a_end < b_end
+      :equal => a_end == b_end
+      :longer => a_end > b_end
+      :depends(low, high) =>
+        (a_end >= b_end or low.order == :shorter) and (a_end <= b_end or high.order == :longer)
+    }
+  }
+
+  prove periods.is_within(periods.outcome(a, b, start, rule), :shorter, :longer)
+
+  if a.add_to(start, rule) returns a_end and b.add_to(start, rule) returns b_end {
+    time.epoch_day_is_monotonic(a_end, b_end)
+    time.epoch_day_is_monotonic(b_end, a_end)
+  }
+}
+
+// A caller who tries the two examples sees two different outcomes, which are the stated ones.
+pub proof fn examples_differ(a: Period, b: Period, rule: MonthEnd) {
+  claim if a.compare(b, rule) is :depends(low, high) {
+    low.start != high.start
+      and low.order != high.order
+      and a.compare_from(b, low.start, rule) == low.order
+      and a.compare_from(b, high.start, rule) == high.order
+  }
+}

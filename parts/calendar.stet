@@ -6,6 +6,11 @@ part of periods
 const years_per_cycle = 400
 const months_per_cycle = 4800
 const days_per_cycle = 146_097
+const seconds_per_cycle = days_per_cycle * seconds_per_day
+
+// The ends of the years 0 to 9999, in seconds since 1970.
+const first_second = time.min_millis / 1000
+const last_second = time.max_millis / 1000
 
 // What adding months does when the month that it reaches is too short for the starting day. The
 // examples are in a year that isn't a leap year.

@@ -46,8 +46,14 @@ pub fn Period.compare(self, other: Period, rule: MonthEnd) -> Comparison {
       and high.shows(self, other, rule)
   }
 
+  claim if result is :depends(low, high) {
+    low.has_room(self, other, rule) and high.has_room(self, other, rule)
+  }
+
   (low, high) = @extremes(other, rule)
-  if low.order != high.order { return :depends(low, high) }
+  if low.order != high.order {
+    return :depends(low.with_room(self, other, rule), high.with_room(self, other, rule))
+  }
 
   match low.order {
     :shorter => :shorter
@@ -99,6 +105,30 @@ fn next_sample(date: Date) -> Date {
 
   if days_left_in_month(date) > 0 { return date.with_day(max(date.day + 1, 28)) }
   date.with_day(1).plus_months(1) else panic("it's before the year 9999")
+}
+
+// Moves an example by as few whole cycles as will let both periods end in the years 0 to 9999, so
+// that a caller can try it by adding them. If no move will, it stays where it is.
+fn Example.with_room(self, a: Period, b: Period, rule: MonthEnd) -> Example {
+  proved require @shows(a, b, rule)
+  claim result.order == @order and result.shows(a, b, rule) and result.has_room(a, b, rule)
+
+  a_length = a.seconds_from(@start, rule) else panic("an example isn't refused")
+  b_length = b.seconds_from(@start, rule) else panic("an example isn't refused")
+  begins = @start.start_of_day().seconds()
+  room_before = begins + min(0, min(a_length, b_length)) - first_second
+  room_after = last_second - begins - max(0, max(a_length, b_length))
+
+  fewest_cycles = -room_before.floor_div(seconds_per_cycle)
+  most_cycles = room_after.floor_div(seconds_per_cycle)
+  if fewest_cycles > most_cycles { return self }
+
+  cycles = i128(0).clamp(fewest_cycles, most_cycles)
+  proof moves_by_cycles(@start, cycles)
+  start = Date { ..@start, year: @start.year + Int(cycles) * years_per_cycle }
+  proof same_length_a_cycle_apart(a, @start, start, rule)
+  proof same_length_a_cycle_apart(b, @start, start, rule)
+  Example { start, order: @order }
 }
 
 fn Period.order_from(self, other: Period, start: Date, rule: MonthEnd) -> Order? {

@@ -77,6 +77,16 @@ pub spec fn Example.shows(self, a: Period, b: Period, rule: MonthEnd) -> Bool {
   outcome(a, b, @start, rule) == @order
 }
 
+// Whether both periods end in the years 0 to 9999, unless the start and the two ends span more
+// than 9,600 years.
+pub spec fn Example.has_room(self, a: Period, b: Period, rule: MonthEnd) -> Bool {
+  begins = time.epoch_day(@start) * 86_400
+  earliest = begins + min(0, min(a.length(@start, rule), b.length(@start, rule)))
+  latest = begins + max(0, max(a.length(@start, rule), b.length(@start, rule)))
+  latest - earliest > 24 * 146_097 * 86_400
+    or is_in_range(earliest.floor_div(86_400)) and is_in_range(latest.floor_div(86_400))
+}
+
 // Whether every start that has an outcome has one from `low` to `high`.
 pub spec fn stays_within(a: Period, b: Period, rule: MonthEnd, low: Order, high: Order) -> Bool {
   every start: Date { is_within(outcome(a, b, start, rule), low, high) }

@@ -15,15 +15,33 @@ spec fn sample_for(start: Date) -> Date {
   }
 }
 
-proof fn sample_has_same_length(period: Period, start: Date, rule: MonthEnd) {
-  spec sample = sample_for(start)
-  claim period.length(sample, rule) == period.length(start, rule)
-  claim is_refused(sample, period.months, rule) == is_refused(start, period.months, rule)
+proof fn same_length_a_cycle_apart(period: Period, start: Date, other: Date, rule: MonthEnd) {
+  require (other.year - start.year) % 400 == 0 and other.month == start.month
+  require other.day == start.day or other.day < 28 and start.day < 28
+
+  claim period.length(other, rule) == period.length(start, rule)
+  claim is_refused(other, period.months, rule) == is_refused(start, period.months, rule)
+  claim time.epoch_day(other) - other.day
+    == time.epoch_day(start) - start.day + (other.year - start.year) / 400 * 146_097
 
   agrees_with_std(start)
-  agrees_with_std(sample)
-  calendar_repeats(month_number(sample), start.year / 400 - 5)
-  calendar_repeats(month_number(sample) + period.months, start.year / 400 - 5)
+  agrees_with_std(other)
+  calendar_repeats(month_number(start), (other.year - start.year) / 400)
+  calendar_repeats(month_number(start) + period.months, (other.year - start.year) / 400)
+}
+
+// A date that's moved by whole cycles stays in range if its day does.
+proof fn moves_by_cycles(start: Date, cycles: Int) {
+  require is_in_range(time.epoch_day(start) + cycles * 146_097)
+
+  claim 0 <= start.year + cycles * 400 <= 9999
+
+  spec month = month_number(start) + cycles * 4800
+  agrees_with_std(start)
+  calendar_repeats(month_number(start), cycles)
+  months_are_in_order(month, 0)
+  months_are_in_order(120_000, month)
+  prove month_start(0) == -719_528 and month_start(120_000) == 2_932_897
 }
 
 proof fn samples_cover_every_start(a: Period, b: Period, rule: MonthEnd, low: Order, high: Order) {
@@ -34,8 +52,8 @@ proof fn samples_cover_every_start(a: Period, b: Period, rule: MonthEnd, low: Or
   claim stays_within(a, b, rule, low, high)
 
   prove every start: Date { is_within(outcome(a, b, start, rule), low, high) } by {
-    sample_has_same_length(a, start, rule)
-    sample_has_same_length(b, start, rule)
+    same_length_a_cycle_apart(a, start, sample_for(start), rule)
+    same_length_a_cycle_apart(b, start, sample_for(start), rule)
     prove is_sample(sample_for(start))
     prove is_within(outcome(a, b, sample_for(start), rule), low, high)
   }

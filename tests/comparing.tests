@@ -58,6 +58,21 @@ test "the largest periods can be compared" {
   expect extremes(largest, largest.plus(Period { months: -1 }), :clamp) == (:longer, :longer)
 }
 
+test "examples leave room to add even very long periods" {
+  years = each(9600, 8000, -2400, -9600)
+  a = Period.of(years: years, months: -years.sign())
+  b = Period { days: years / 400 * 146_097 - 30 * years.sign() }
+  :depends(low, high) = a.compare(b, :clamp) else panic("a month is in the difference")
+  expect a.add_to(low.start, :clamp) < b.add_to(low.start, :clamp)
+  expect a.add_to(high.start, :clamp) > b.add_to(high.start, :clamp)
+}
+
+test "periods that are longer than the calendar still get examples" {
+  a = Period.of(years: 40_000, months: 1)
+  b = Period.of(years: 40_000, days: 30)
+  expect a.compare(b, :clamp) == month.compare(Period { days: 30 }, :clamp)
+}
+
 type ShortMonths = Int where -13 <= it <= 13
 type NearTie = Int where -4 <= it <= 4
 
