@@ -33,6 +33,8 @@ pub fn Period.compare_from(self, other: Period, start: Date, rule: MonthEnd) -> 
 // Compares this period with `other` from every starting date. Under `:refuse`, a start that's
 // refused for either period has no outcome, and is left out.
 pub fn Period.compare(self, other: Period, rule: MonthEnd) -> Comparison {
+  claim never panics
+  claim terminates
   claim match result {
     :shorter => stays_within(self, other, rule, :shorter, :shorter)
     :equal => stays_within(self, other, rule, :equal, :equal)
@@ -50,16 +52,46 @@ pub fn Period.compare(self, other: Period, rule: MonthEnd) -> Comparison {
     low.has_room(self, other, rule) and high.has_room(self, other, rule)
   }
 
-  (low, high) = @extremes(other, rule)
-  if low.order != high.order {
-    return :depends(low.with_room(self, other, rule), high.with_room(self, other, rule))
-  }
+  if @obvious_order(other) is some(order) { return from_every_start(order) }
 
-  match low.order {
+  (low, high) = @extremes(other, rule)
+  if low.order == high.order { return from_every_start(low.order) }
+  :depends(low.with_room(self, other, rule), high.with_room(self, other, rule))
+}
+
+fn from_every_start(order: Order) -> Comparison {
+  match order {
     :shorter => :shorter
     :equal => :equal
     :longer => :longer
   }
+}
+
+const seconds_per_average_month = seconds_per_cycle / months_per_cycle
+
+// The time between two periods' ends is always this close to its average. Uneven months and leap
+// years account for less than 5 days, and a month-end rule for up to 3.
+const most_seconds_from_average = 8 * seconds_per_day
+
+// Returns the order without a search, if the months are the same or the lengths are far apart.
+fn Period.obvious_order(self, other: Period) -> Order? {
+  claim if result is some(order) {
+    every rule: MonthEnd { stays_within(self, other, rule, order, order) }
+  }
+
+  months = i128(@months) - other.months
+  average = months * seconds_per_average_month + @fixed_seconds() - other.fixed_seconds()
+  if months != 0 and average.abs() <= most_seconds_from_average { return none }
+
+  order = order_of(average)
+  prove every rule: MonthEnd { stays_within(self, other, rule, order, order) } by {
+    prove every start: Date { is_within(outcome(self, other, start, rule), order, order) } by {
+      month_starts_near_average(month_number(start) + @months)
+      month_starts_near_average(month_number(start) + other.months)
+    }
+  }
+
+  order
 }
 
 // Any 400 years have every outcome. These ones give examples that look familiar.
@@ -76,6 +108,7 @@ fn Period.extremes(self, other: Period, rule: MonthEnd) -> (Example, Example) {
   var low = Example { start, order: first_order }, high = low
 
   while start.year < first_sample_year + years_per_cycle {
+    decreases 31 * (12 * 10_000 - month_number(start)) - start.day
     invariant low.shows(self, other, rule) and high.shows(self, other, rule)
     invariant every sample: Date {
       if is_sample(sample) and sample < start {
@@ -88,6 +121,7 @@ fn Period.extremes(self, other: Period, rule: MonthEnd) -> (Example, Example) {
       if Int(order) > Int(high.order) { high = Example { start, order } }
     }
 
+    if low.order == :shorter and high.order == :longer { return (low, high) }
     start = next_sample(start)
   }
 

@@ -18,6 +18,13 @@ proof fn calendar_repeats(month: Int, cycles: Int) {
   claim month_size(month + cycles * 4800) == month_size(month)
 }
 
+// A month begins within a few days of where it would if all months were the same length.
+proof fn month_starts_near_average(month: Int) {
+  claim -2 * 4800 - 2400
+    <= (month_start(month) + 719_528) * 4800 - month * 146_097
+    <= 2 * 4800 + 2400
+}
+
 proof fn months_are_in_order(earlier: Int, later: Int) {
   claim if earlier < later {
     month_start(later) >= month_start(earlier) + month_size(earlier) + (later - earlier - 1) * 28

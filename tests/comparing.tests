@@ -36,6 +36,10 @@ test months_against_days {
   4800, 146_097, :keep_end => (:equal, :equal)
 }
 
+test "periods with the same months compare by the rest" {
+  expect month.compare(Period { months: 1, seconds: 1 }, each(MonthEnd.all)) == :shorter
+}
+
 test "a single second can settle the order" {
   expect month.compare(Period { days: 28, seconds: -1 }, :clamp) == :longer
   expect month.compare(Period { days: 31, seconds: 1 }, :clamp) == :shorter
@@ -74,7 +78,7 @@ test "periods that are longer than the calendar still get examples" {
 }
 
 type ShortMonths = Int where -13 <= it <= 13
-type NearTie = Int where -4 <= it <= 4
+type NearTie = Int where -10 <= it <= 10  // This reaches past where the search is skipped.
 
 // Periods this short show all of their outcomes within the years that are tried here.
 test "comparing agrees with the model on every day of six years" (
