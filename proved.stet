@@ -65,3 +65,22 @@ pub proof fn examples_differ(a: Period, b: Period, rule: MonthEnd) {
       and a.compare_from(b, high.start, rule) == high.order
   }
 }
+
+// Renewals that are counted from one start never share a date or go backward, whatever the rule.
+pub proof fn more_months_end_later(fewer: Int, more: Int, start: Date, rule: MonthEnd) {
+  require fewer < more
+
+  claim if Period { months: fewer }.add_to(start, rule) returns first
+      and Period { months: more }.add_to(start, rule) returns second {
+    first < second
+  }
+
+  periods.months_are_in_order(
+    periods.month_number(start) + fewer,
+    periods.month_number(start) + more,
+  )
+  if Period { months: fewer }.add_to(start, rule) returns first
+      and Period { months: more }.add_to(start, rule) returns second {
+    time.epoch_day_is_monotonic(first, second)
+  }
+}

@@ -25,7 +25,7 @@ proof fn month_starts_near_average(month: Int) {
     <= 2 * 4800 + 2400
 }
 
-proof fn months_are_in_order(earlier: Int, later: Int) {
+pub proof fn months_are_in_order(earlier: Int, later: Int) {
   claim if earlier < later {
     month_start(later) >= month_start(earlier) + month_size(earlier) + (later - earlier - 1) * 28
   }
