@@ -35,6 +35,7 @@ pub fn Period.between(start: Date, end: Date, rule: MonthEnd) -> Period {
   }
 
   while months * direction > 0 {
+    decreases months * direction
     invariant 0 <= months * direction <= most * direction
     invariant every count: Int {
       if months_fit(start, count, end, rule) { count * direction <= months * direction }
