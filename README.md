@@ -1,2 +1,75 @@
 # periods
-Lengths of time in months, days and seconds, with explicit month-end rules and a comparison that admits when the order depends on the starting date.
+A Stet package for lengths of time in months, days and seconds, with explicit month-end rules and a comparison that admits when the order depends on the starting date.
+
+Add it to your program with `stet add PATH/TO/THIS/FOLDER calendar/periods`.
+
+```stet
+import calendar/periods { Period }
+import time { Date }
+
+fn main() {
+  month = Period { months: 1 }
+  start = Date { year: 2027, month: 1, day: 31 }
+
+  // Count each renewal from the start, so that February doesn't shorten the later ones.
+  Console.print("{month.times(1).add_to(start, :clamp)}")  // 2027-02-28
+  Console.print("{month.times(2).add_to(start, :clamp)}")  // 2027-03-31
+
+  used = Period.between(start, Date { year: 2027, month: 6, day: 10 }, :clamp)
+  Console.print("{used.months} months, {used.days} days")  // 4 months, 10 days
+
+  // Is one month longer than thirty days?
+  if month.compare(Period { days: 30 }, :clamp) is :depends(low, high) {
+    Console.print("{low.order} from {low.start}")  // shorter from 2000-01-31
+    Console.print("{high.order} from {high.start}")  // longer from 2000-01-01
+  }
+}
+```
+
+demo/main.stet is a longer example, which `stet build demo/main.stet -o tmp/demo` builds.
+
+## Calls
+A `Period` is three Ints, `months`, `days` and `seconds`, and each has its own sign. `==` compares those counts, and `compare` compares lengths.
+
+| Call | What it does | It can fail with |
+|-|-|-|
+| `Period.of(years: 1, hours: 2)` | Makes a period from years, months, weeks, days, hours, minutes and seconds | `Overflow` |
+| `a.plus(b)`, `a.minus(b)`, `a.negated()`, `a.times(n)` | Works on each count separately | `Overflow` |
+| `a.simplified()` | Moves whole days out of the seconds, and gives those two one sign | `Overflow` |
+| `a.add_to(date, rule)` | Adds the months, then the days, then the seconds | `:no_such_day`, `:out_of_range`, `:part_of_a_day` |
+| `a.add_to_moment(moment, rule)` | The same for a Moment, in UTC | `:no_such_day`, `:out_of_range` |
+| `Period.between(start, end, rule)` | Finds the most months that don't pass `end`, and the days that are left | |
+| `Period.between_moments(start, end, rule)` | The same for Moments, with seconds. Call `round_down(1s)` on a clock's moments first | `:out_of_range`, `:part_of_a_second` |
+| `a.compare(b, rule)` | Answers `:shorter`, `:equal`, `:longer` or `:depends(low, high)` | |
+| `a.compare_from(b, date, rule)` | Answers `:shorter`, `:equal` or `:longer`, for one start | `:no_such_day` |
+
+Dates are std's `time.Date`: Gregorian, in the years 0 to 9999. A day is always 86,400 seconds, with no time zones. To keep a local time across a clock change, add to the local date, and convert it afterward.
+
+## Month-end rules
+| Rule | A month after 2027-01-31 | A month after 2027-02-28 |
+|-|-|-|
+| `:clamp` | 2027-02-28 | 2027-03-28 |
+| `:keep_end` | 2027-02-28 | 2027-03-31 |
+| `:first_of_next` | 2027-03-01 | 2027-03-28 |
+| `:spill` | 2027-03-03 | 2027-03-28 |
+| `:refuse` | fails with `:no_such_day` | 2027-03-28 |
+
+Short months mean that adding a period and then its negation may not lead back, and that `between(b, a)` may not be the negation of `between(a, b)`.
+
+## Comparing
+The two examples in `:depends` are the extremes, with the shorter outcome first. So one month against 31 days gives `:shorter` and `:equal`, which tells you that it's never longer. Under `:refuse`, a start that's refused for either period is left out.
+
+The answer is exact. Periods with the same months, or whose average lengths are more than 8 days apart, are compared at once. Others take a search of the calendar's 400-year cycle, which is about a millisecond at most.
+
+## What's proved
+These hold for every period, date and month-end rule.
+- Adding the period found between two dates to the first succeeds, and gives the second. So does adding the one between two moments, which is found whenever they're in range and whole seconds apart.
+- The period between two dates has as many months as fit, and its counts don't have opposite signs.
+- Simplifying leaves the months alone, and doesn't change the date or the moment at which a period ends.
+- When comparison says that the order depends on the start, its two dates show the two different outcomes that it states, and no start has an outcome beyond them. Both periods end in the years 0 to 9999 from those dates, unless the start and the ends span more than 9,600 years. `compare_from` works even then.
+- When it says shorter, equal or longer, no start shows otherwise.
+- Adding a period gives the date or the moment that parts/terms.stet defines, and fails just when that's refused, is out of range or would lose part of a day. From one start, more months always end later.
+- Arithmetic is exact, and fails just when a count of the answer doesn't fit in an Int.
+- No call panics.
+
+The proofs rely on the claims of std's `time`. That the month-end rules in parts/terms.stet mean what the table above says is only tested, by examples and against a model that walks the calendar. So are the messages of the failures, and that the period between two moments has as many months as fit. The time of a comparison was only measured.
