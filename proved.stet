@@ -7,9 +7,6 @@ pub proof fn between_leads_to_the_end(start: Date, end: Date, rule: MonthEnd) {
   claim Period.between(start, end, rule).add_to(start, rule) == end
 
   time.epoch_day_round_trip(end)
-  if Period.between(start, end, rule).add_to(start, rule) returns reached {
-    time.epoch_day_round_trip(reached)
-  }
 }
 
 // The same holds for moments.
@@ -48,12 +45,8 @@ pub proof fn adding_bears_out_a_comparison(a: Period, b: Period, start: Date, ru
     }
   }
 
+  // This applies what `compare` claims of every start to this one.
   prove periods.is_within(periods.outcome(a, b, start, rule), :shorter, :longer)
-
-  if a.add_to(start, rule) returns a_end and b.add_to(start, rule) returns b_end {
-    time.epoch_day_is_monotonic(a_end, b_end)
-    time.epoch_day_is_monotonic(b_end, a_end)
-  }
 }
 
 // A caller who tries the two examples sees two different outcomes, which are the stated ones.
@@ -73,14 +66,5 @@ pub proof fn more_months_end_later(fewer: Int, more: Int, start: Date, rule: Mon
   claim if Period { months: fewer }.add_to(start, rule) returns first
       and Period { months: more }.add_to(start, rule) returns second {
     first < second
-  }
-
-  periods.months_are_in_order(
-    periods.month_number(start) + fewer,
-    periods.month_number(start) + more,
-  )
-  if Period { months: fewer }.add_to(start, rule) returns first
-      and Period { months: more }.add_to(start, rule) returns second {
-    time.epoch_day_is_monotonic(first, second)
   }
 }

@@ -41,8 +41,6 @@ pub fn Period.add_to(self, start: Date, rule: MonthEnd) -> Date fails DateError 
   if @seconds % seconds_per_day != 0 { fail :part_of_a_day }
   length = @seconds_from(start, rule) else fail :no_such_day
   days = Int.of(length / seconds_per_day) else fail :out_of_range
-  proof time.epoch_day_round_trip(start)
-  proof time.date_round_trip_from_day(end)
   start.plus_days(days) else fail :out_of_range
 }
 

@@ -25,9 +25,6 @@ pub fn Period.between(start: Date, end: Date, rule: MonthEnd) -> Period {
   var months = start.year_month().months_until(end.year_month()) + direction
   spec most = months
   proof agrees_with_std(start)
-  proof agrees_with_std(end)
-  proof time.epoch_day_is_monotonic(start, end)
-  proof time.epoch_day_is_monotonic(end, start)
   prove every count: Int {
     if months_fit(start, count, end, rule) { 0 <= count * direction <= most * direction }
   } by {
@@ -36,7 +33,8 @@ pub fn Period.between(start: Date, end: Date, rule: MonthEnd) -> Period {
 
   while months * direction > 0 {
     decreases months * direction
-    invariant 0 <= months * direction <= most * direction
+
+    // Every larger number of months has been ruled out.
     invariant every count: Int {
       if months_fit(start, count, end, rule) { count * direction <= months * direction }
     }
@@ -49,6 +47,5 @@ pub fn Period.between(start: Date, end: Date, rule: MonthEnd) -> Period {
     months -= direction
   }
 
-  proof months_keep_direction(start, 0, rule)
   Period { days: distance }
 }

@@ -87,6 +87,8 @@ fn Period.obvious_order(self, other: Period) -> Order? {
   prove every rule: MonthEnd { stays_within(self, other, rule, order, order) } by {
     prove every start: Date { is_within(outcome(self, other, start, rule), order, order) } by {
       month_starts_near_average(month_number(start) + @months)
+
+      // Both ends are near their averages, so the time between them is too.
       month_starts_near_average(month_number(start) + other.months)
     }
   }
@@ -109,7 +111,6 @@ fn Period.extremes(self, other: Period, rule: MonthEnd) -> (Example, Example) {
 
   while start.year < first_sample_year + years_per_cycle {
     decreases 31 * (12 * 10_000 - month_number(start)) - start.day
-    invariant low.shows(self, other, rule) and high.shows(self, other, rule)
     invariant every sample: Date {
       if is_sample(sample) and sample < start {
         is_within(outcome(self, other, sample, rule), low.order, high.order)

@@ -25,7 +25,7 @@ proof fn month_starts_near_average(month: Int) {
     <= 2 * 4800 + 2400
 }
 
-pub proof fn months_are_in_order(earlier: Int, later: Int) {
+proof fn months_are_in_order(earlier: Int, later: Int) {
   claim if earlier < later {
     month_start(later) >= month_start(earlier) + month_size(earlier) + (later - earlier - 1) * 28
   }
@@ -43,7 +43,6 @@ proof fn months_keep_direction(start: Date, months: Int, rule: MonthEnd) {
   claim if months == 0 { not is_refused(start, months, rule) }
 
   agrees_with_std(start)
-  months_are_in_order(month_number(start), month_number(start) + months)
   months_are_in_order(month_number(start) + months, month_number(start))
 }
 
@@ -60,7 +59,5 @@ proof fn months_that_fit(start: Date, months: Int, end: Date, rule: MonthEnd) {
 
   agrees_with_std(start)
   agrees_with_std(end)
-  months_keep_direction(start, months, rule)
   months_are_in_order(month_number(end), month_number(start) + months)
-  months_are_in_order(month_number(start) + months, month_number(end))
 }

@@ -35,13 +35,6 @@ proof fn moves_by_cycles(start: Date, cycles: Int) {
   require is_in_range(time.epoch_day(start) + cycles * 146_097)
 
   claim 0 <= start.year + cycles * 400 <= 9999
-
-  spec month = month_number(start) + cycles * 4800
-  agrees_with_std(start)
-  calendar_repeats(month_number(start), cycles)
-  months_are_in_order(month, 0)
-  months_are_in_order(120_000, month)
-  prove month_start(0) == -719_528 and month_start(120_000) == 2_932_897
 }
 
 proof fn samples_cover_every_start(a: Period, b: Period, rule: MonthEnd, low: Order, high: Order) {
@@ -54,7 +47,5 @@ proof fn samples_cover_every_start(a: Period, b: Period, rule: MonthEnd, low: Or
   prove every start: Date { is_within(outcome(a, b, start, rule), low, high) } by {
     same_length_a_cycle_apart(a, start, sample_for(start), rule)
     same_length_a_cycle_apart(b, start, sample_for(start), rule)
-    prove is_sample(sample_for(start))
-    prove is_within(outcome(a, b, sample_for(start), rule), low, high)
   }
 }
