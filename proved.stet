@@ -16,6 +16,41 @@ pub proof fn between_moments_leads_to_the_end(start: Moment, end: Moment, rule: 
   }
 }
 
+// A caller can't add more months than were found, without passing the end or being refused. The
+// months that were found don't pass it.
+pub proof fn no_whole_month_is_missed(start: Date, end: Date, months: Int, rule: MonthEnd) {
+  spec found = Period.between(start, end, rule).months
+  claim Period { months: found }.add_to(start, rule) returns reached
+    and (start <= reached <= end or end <= reached <= start)
+  claim if Period { months }.add_to(start, rule) returns reached
+      and (start <= reached <= end or end <= reached <= start) {
+    months.abs() <= found.abs()
+  }
+
+  // Both dates are in range, so every day between them is too.
+  time.epoch_day_round_trip(start)
+  time.epoch_day_round_trip(end)
+}
+
+// The same holds for moments.
+pub proof fn no_whole_month_is_missed_between_moments(
+  start: Moment,
+  end: Moment,
+  months: Int,
+  rule: MonthEnd,
+) {
+  claim if Period.between_moments(start, end, rule) returns found {
+    Period { months: found.months }.add_to_moment(start, rule) returns reached
+      and (start <= reached <= end or end <= reached <= start)
+  }
+
+  claim if Period.between_moments(start, end, rule) returns found
+      and Period { months }.add_to_moment(start, rule) returns reached
+      and (start <= reached <= end or end <= reached <= start) {
+    months.abs() <= found.months.abs()
+  }
+}
+
 // A simplified period ends on the same date as the original, or fails in the same way.
 pub proof fn simplifying_keeps_the_end(period: Period, start: Date, rule: MonthEnd) {
   claim if period.simplified() returns simple {

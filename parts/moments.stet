@@ -45,6 +45,20 @@ pub fn Period.between_moments(start: Moment, end: Moment, rule: MonthEnd) -> Per
   }
 
   claim if succeeds { result.is_simple() and result.months * micros.sign() >= 0 }
+  claim if succeeds { months_fit_moments(start, result.months, end, rule) }
+  claim if succeeds {
+    every months: Int {
+      if months_fit_moments(start, months, end, rule) { months.abs() <= result.months.abs() }
+    }
+  }
+
+  claim if succeeds {
+    if start <= end {
+      result.months >= 0 and result.days >= 0 and result.seconds >= 0
+    } else {
+      result.months <= 0 and result.days <= 0 and result.seconds <= 0
+    }
+  }
 
   check_range(start)
   check_range(end)

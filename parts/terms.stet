@@ -60,6 +60,14 @@ pub spec fn months_fit(start: Date, months: Int, end: Date, rule: MonthEnd) -> B
     and min(from, to) <= day_after(start, months, rule) <= max(from, to)
 }
 
+// The same for moments, where the months keep the time of day.
+pub spec fn months_fit_moments(start: Moment, months: Int, end: Moment, rule: MonthEnd) -> Bool {
+  date = time.date_of(start)
+  reached = (day_after(date, months, rule) - time.epoch_day(date)) * 86_400_000_000
+  distance = end.micros() - start.micros()
+  not is_refused(date, months, rule) and min(0, distance) <= reached <= max(0, distance)
+}
+
 // The seconds from `start` to the end of the period.
 pub spec fn Period.length(self, start: Date, rule: MonthEnd) -> Int {
   (day_after(start, @months, rule) + @days - time.epoch_day(start)) * 86_400 + @seconds

@@ -1,5 +1,6 @@
 import periods { MonthEnd, Period }
 import time
+import ./model { date, moved, walk }
 
 fn at(text: Str) -> Moment { time.parse(text) else panic("{text} isn't a moment") }
 
@@ -21,6 +22,64 @@ test "a month counts only once its time of day is reached" {
     == Period { days: 30, seconds: 86_399 }
   expect Period.between_moments(start, at("2026-12-15T12:00:01Z"), :clamp)
     == Period { days: -30, seconds: -86_399 }
+}
+
+// The months, days and seconds under each rule, in the order clamp, keep_end, first_of_next, spill,
+// refuse.
+fn counts_between(start: Str, end: Str) -> Text {
+  MonthEnd.all
+    .map(rule => {
+      period = Period.between_moments(at("{start}Z"), at("{end}Z"), rule)
+      "{period.months},{period.days},{period.seconds}"
+    })
+    .join(" ")
+}
+
+test counts_between {
+  "2027-01-15T12:00:00", "2028-03-16T12:00:01" => "14,1,1 14,1,1 14,1,1 14,1,1 14,1,1"
+  "2027-01-31T12:00:00", "2027-02-28T12:00:00" => "1,0,0 1,0,0 0,28,0 0,28,0 0,28,0"
+  "2027-01-31T12:00:00", "2027-03-01T12:00:00" => "1,1,0 1,1,0 1,0,0 0,29,0 0,29,0"
+  "2027-01-31T12:00:00", "2027-03-03T12:00:01" => "1,3,1 1,3,1 1,2,1 1,0,1 0,31,1"
+  "2027-02-28T12:00:00", "2027-03-28T12:00:00" => "1,0,0 0,28,0 1,0,0 1,0,0 1,0,0"
+  "2027-02-28T12:00:00", "2027-01-31T12:00:00" => "0,-28,0 -1,0,0 0,-28,0 0,-28,0 0,-28,0"
+  "2027-03-31T12:00:00", "2027-03-01T11:59:59" => "0,-30,-1 0,-30,-1 -1,0,-1 -1,-2,-1 0,-30,-1"
+}
+
+// The period between two moments that are under five months apart, by trying each count of months.
+fn modeled_period(start: Moment, end: Moment, rule: MonthEnd) -> Period {
+  day = time.date(start)
+  time_of_day = start - day.start_of_day()
+  var months = 0, rest = end - start
+  for count in 1..=5 {
+    tried = if end < start { -count } else { count }
+    reached_day = walk(day, tried, 0, rule) else continue
+    reached = reached_day.start_of_day() + time_of_day
+    if start <= reached <= end or end <= reached <= start {
+      months = tried
+      rest = end - reached
+    }
+  }
+
+  Period { months, days: rest / 24h, seconds: rest % 24h / 1s }
+}
+
+// The starts are the days around two month ends. The ends are on every nearby day, at the start's
+// time and a second to each side, since that's where a month begins to count.
+test "the period between two moments has the most months that the model allows" {
+  rule = each(MonthEnd.all)
+  year = each(1969, 2028)
+  time_of_day = each(0s, 24h - 1us)
+  for month in ["01", "02"] {
+    for offset in 0..6 {
+      start = moved(date("{year}-{month}-27"), offset).start_of_day() + time_of_day
+      for days in -65..=65 {
+        for seconds in -1..=1 {
+          end = start + days * 24h + seconds * 1s
+          expect Period.between_moments(start, end, rule) == modeled_period(start, end, rule)
+        }
+      }
+    }
+  }
 }
 
 test "moments have to be whole seconds apart" {
