@@ -103,3 +103,84 @@ pub proof fn more_months_end_later(fewer: Int, more: Int, start: Date, rule: Mon
     first < second
   }
 }
+
+// The laws below say what adding does in years, months and days, as README.md does. They use
+// nothing from parts/terms.stet, so they'd catch a slip that was made both there and in the code.
+
+// If the month that's reached has the starting day, every rule goes to it, except that `:keep_end`
+// goes from a last day to a last day.
+pub proof fn months_keep_the_day(start: Date, months: Int, last: Date, rule: MonthEnd) {
+  require is_last_day_of_month_reached(start, months, last), start.day <= last.day
+
+  claim Period { months }.add_to(start, rule)
+    == if rule == :keep_end and is_last_day(start) { last } else { Date { ..last, day: start.day } }
+
+  periods.agrees_with_std(start)
+  has_its_own_day(last)
+  has_its_own_day(Date { ..last, day: start.day })
+  prove periods.month_number(start) + months == periods.month_number(last)
+}
+
+// If it doesn't have that day, each rule does what its name says.
+pub proof fn the_rule_decides_a_short_month(start: Date, months: Int, last: Date) {
+  require is_last_day_of_month_reached(start, months, last), start.day > last.day
+
+  claim Period { months }.add_to(start, :clamp) == last
+  claim Period { months }.add_to(start, :keep_end) == last
+  claim Period { months }.add_to(start, :first_of_next)
+    == Date { ..last, month: last.month + 1, day: 1 }
+  claim Period { months }.add_to(start, :spill)
+    == Date { ..last, month: last.month + 1, day: start.day - last.day }
+  claim Period { months }.add_to(start, :refuse) fails :no_such_day
+
+  has_its_own_day(last)
+  has_its_own_day(Date { ..last, month: last.month + 1, day: 1 })
+  has_its_own_day(Date { ..last, month: last.month + 1, day: start.day - last.day })
+  periods.months_follow_on(periods.month_number(last))
+  prove periods.month_number(start) + months == periods.month_number(last)
+}
+
+// Where a date is in the calendar of parts/terms.stet, and that no other date is there.
+proof fn has_its_own_day(date: Date) {
+  spec day = time.epoch_day(date)
+  claim day == periods.month_start(periods.month_number(date)) + date.day - 1
+  claim periods.month_size(periods.month_number(date)) == time.month_length(date.year, date.month)
+  claim periods.is_in_range(day)
+  claim every other: Date {
+    if time.epoch_day(other) == day { other == date }
+  }
+
+  periods.agrees_with_std(date)
+  time.epoch_day_round_trip(date)
+  prove every other: Date {
+    if time.epoch_day(other) == day { other == date }
+  } by {
+    time.epoch_day_round_trip(other)
+  }
+}
+
+spec fn is_last_day_of_month_reached(start: Date, months: Int, last: Date) -> Bool {
+  is_last_day(last) and (last.year - start.year) * 12 + (last.month - start.month) == months
+}
+
+spec fn is_last_day(date: Date) -> Bool { date.day == time.month_length(date.year, date.month) }
+
+// The days are counted from where the months end, and no rule touches them.
+pub proof fn days_follow_the_months(months: Int, days: Int, start: Date, rule: MonthEnd) {
+  claim if Period { months }.add_to(start, rule) returns reached {
+    if reached.plus_days(days) is some(end) {
+      Period { months, days }.add_to(start, rule) == end
+    } else {
+      Period { months, days }.add_to(start, rule) fails :out_of_range
+    }
+  }
+}
+
+// A moment's date moves as a date would, its time of day is kept, and the seconds come last.
+pub proof fn moments_follow_their_dates(period: Period, start: Moment, rule: MonthEnd) {
+  claim if period.add_to_moment(start, rule) returns end
+      and Period { ..period, seconds: 0 }.add_to(time.date(start), rule) returns day {
+    end.micros() - day.start_of_day().micros()
+      == start.micros() - time.date(start).start_of_day().micros() + period.seconds * 1_000_000
+  }
+}

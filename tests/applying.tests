@@ -50,6 +50,13 @@ test "the months may leave the calendar if the days come back" {
   expect there_and_back.add_to(date("2028-02-29"), :refuse) == date("2028-03-01")
 }
 
+test "short months mean that going back may not undo going forward" {
+  month = Period { months: 1 }
+  there = month.add_to(date("2027-01-31"), :clamp)
+  expect month.negated().add_to(there, :clamp) == date("2027-01-28")
+  expect month.negated().add_to(there, :keep_end) == date("2027-01-31")
+}
+
 test "each failure says what went wrong" {
   expect "{DateError.no_such_day}" == "that month has no such day"
   expect "{DateError.out_of_range}" == "the date is outside the years 0 to 9999"
