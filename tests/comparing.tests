@@ -46,6 +46,17 @@ test "a single second can settle the order" {
   expect Period { days: 1 }.compare(Period.of(hours: 24), :clamp) == :equal
 }
 
+test "the examples can be tried at any time of day, when a period has part of a day" {
+  rule = each(MonthEnd.all)
+  other = Period.of(days: 30, hours: 12)
+  :depends(low, high) = month.compare(other, rule) else panic("a month has 30 days or 31")
+  time_of_day = each(0s, 12h, 24h - 1us)
+  from_low = low.start.start_of_day() + time_of_day
+  from_high = high.start.start_of_day() + time_of_day
+  expect month.add_to_moment(from_low, rule) < other.add_to_moment(from_low, rule)
+  expect month.add_to_moment(from_high, rule) > other.add_to_moment(from_high, rule)
+}
+
 test "comparing from one start" {
   thirty_days = Period { days: 30 }
   expect month.compare_from(thirty_days, date("2027-02-01"), :clamp) == :shorter
