@@ -72,6 +72,6 @@ These hold for every period, date and month-end rule.
 - Adding months keeps the day of the month if the month that's reached has it, except that `:keep_end` goes from a last day to a last day. In a month that's too short, `:clamp` and `:keep_end` stop at its last day, `:first_of_next` goes to the next first, `:spill` carries the extra days over, and `:refuse` fails. From one start, more months always end later.
 - The days are added after the months, and the seconds last. A moment's months and days keep its time of day. Adding fails just when the day is refused, the start or the end is out of range, or a date would lose part of a day.
 - Arithmetic is exact, and fails just when a count of the answer doesn't fit in an Int.
-- No call panics.
+- No call panics, and every call above returns. However long the periods are, adding runs no loop, finding a period tries at most four counts of months, and a comparison tries at most 24,000 starts. It searches none if the months are the same or the average lengths are more than 8 days apart.
 
 The proofs rely on the claims of std's `time`. The messages of the failures are only tested. The time of a comparison was only measured.

@@ -15,6 +15,7 @@ part parts/terms
 part proofs/calendar
 part proofs/comparing
 
+import cost
 import time { Date }
 
 const months_per_year = 12
@@ -51,6 +52,7 @@ pub fn Period.of(
   spec all_seconds = (hours * 60 + minutes) * 60 + seconds
   claim succeeds == counts_fit(all_months, all_days, all_seconds)
   claim if succeeds { result.has_counts(all_months, all_days, all_seconds) }
+  claim terminates
 
   from_wide_counts(
     i128(years) * months_per_year + months,
@@ -66,6 +68,7 @@ pub fn Period.plus(self, other: Period) -> Period fails Overflow {
   spec seconds = @seconds + other.seconds
   claim succeeds == counts_fit(months, days, seconds)
   claim if succeeds { result.has_counts(months, days, seconds) }
+  claim terminates
 
   from_wide_counts(
     i128(@months) + other.months,
@@ -81,6 +84,7 @@ pub fn Period.minus(self, other: Period) -> Period fails Overflow {
   spec seconds = @seconds - other.seconds
   claim succeeds == counts_fit(months, days, seconds)
   claim if succeeds { result.has_counts(months, days, seconds) }
+  claim terminates
 
   from_wide_counts(
     i128(@months) - other.months,
@@ -96,6 +100,8 @@ pub fn Period.times(self, factor: Int) -> Period fails Overflow {
     result.has_counts(@months * factor, @days * factor, @seconds * factor)
   }
 
+  claim terminates
+
   from_wide_counts(i128(@months) * factor, i128(@days) * factor, i128(@seconds) * factor)
 }
 
@@ -103,6 +109,7 @@ pub fn Period.times(self, factor: Int) -> Period fails Overflow {
 pub fn Period.negated(self) -> Period fails Overflow {
   claim succeeds == counts_fit(-@months, -@days, -@seconds)
   claim if succeeds { result.has_counts(-@months, -@days, -@seconds) }
+  claim terminates
 
   @times(-1)
 }
@@ -117,6 +124,7 @@ pub fn Period.simplified(self) -> Period fails Overflow {
   }
 
   claim if succeeds { result.is_simple() }
+  claim terminates
 
   fixed = @fixed_seconds()
   from_wide_counts(@months, fixed / seconds_per_day, fixed % seconds_per_day)

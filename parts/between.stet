@@ -18,6 +18,8 @@ pub fn Period.between(start: Date, end: Date, rule: MonthEnd) -> Period {
     if months_fit(start, months, end, rule) { months.abs() <= result.months.abs() }
   }
 
+  claim cost.steps() <= 4
+
   distance = time.days_between(start, end)
   direction = if distance < 0 { -1 } else { 1 }
 
@@ -31,6 +33,7 @@ pub fn Period.between(start: Date, end: Date, rule: MonthEnd) -> Period {
     months_that_fit(start, count, end, rule)
   }
 
+  proof nearly_all_months_fit(start, end, rule)
   while months * direction > 0 {
     decreases months * direction
 
@@ -38,6 +41,9 @@ pub fn Period.between(start: Date, end: Date, rule: MonthEnd) -> Period {
     invariant every count: Int {
       if months_fit(start, count, end, rule) { count * direction <= months * direction }
     }
+
+    // The answer is never more than three months from where the search began.
+    invariant cost.steps() <= (most - months) * direction <= 3
 
     proof months_keep_direction(start, months, rule)
     if days_in_months(start, months, rule) is some(days) and days.abs() <= distance.abs() {

@@ -27,6 +27,8 @@ pub fn Period.compare_from(self, other: Period, start: Date, rule: MonthEnd) -> 
     fails :no_such_day
   }
 
+  claim cost.steps() == 0
+
   @order_from(other, start, rule) else fail :no_such_day
 }
 
@@ -51,6 +53,9 @@ pub fn Period.compare(self, other: Period, rule: MonthEnd) -> Comparison {
   claim if result is :depends(low, high) {
     low.has_room(self, other, rule) and high.has_room(self, other, rule)
   }
+
+  // A search tries at most five days of each month, for 400 years.
+  claim cost.steps() <= if needs_no_search(self, other) { 0 } else { 5 * 12 * 400 }
 
   if @obvious_order(other) is some(order) { return from_every_start(order) }
 
@@ -79,6 +84,8 @@ fn Period.obvious_order(self, other: Period) -> Order? {
     every rule: MonthEnd { stays_within(self, other, rule, order, order) }
   }
 
+  claim if needs_no_search(self, other) { result is not none }
+
   months = i128(@months) - other.months
   average = months * seconds_per_average_month + @fixed_seconds() - other.fixed_seconds()
   if months != 0 and average.abs() <= most_seconds_from_average { return none }
@@ -104,6 +111,7 @@ const first_sample_year = 2000
 fn Period.extremes(self, other: Period, rule: MonthEnd) -> (Example, Example) {
   claim result.0.shows(self, other, rule) and result.1.shows(self, other, rule)
   claim stays_within(self, other, rule, result.0.order, result.1.order)
+  claim cost.steps() <= 5 * 12 * 400
 
   var start = Date { year: first_sample_year, month: 1, day: 1 }
   first_order = @order_from(other, start, rule) else panic("every month has a first day")
@@ -111,6 +119,7 @@ fn Period.extremes(self, other: Period, rule: MonthEnd) -> (Example, Example) {
 
   while start.year < first_sample_year + years_per_cycle {
     decreases 31 * (12 * 10_000 - month_number(start)) - start.day
+    invariant cost.steps() <= samples_before(start) <= 5 * 12 * 400
     invariant every sample: Date {
       if is_sample(sample) and sample < start {
         is_within(outcome(self, other, sample, rule), low.order, high.order)
@@ -134,6 +143,9 @@ fn Period.extremes(self, other: Period, rule: MonthEnd) -> (Example, Example) {
 fn next_sample(date: Date) -> Date {
   require date.year < 9999
   claim date < result and result.year <= date.year + 1
+  claim samples_before(date) < samples_before(result)
+  claim month_number(result) == month_number(date)
+    or month_number(result) == month_number(date) + 1 and result.day == 1
   claim every sample: Date {
     if is_sample(sample) and sample < result { sample <= date }
   }

@@ -18,6 +18,8 @@ pub fn Period.add_to_moment(self, start: Moment, rule: MonthEnd) -> Moment fails
     succeeds and result.micros() == end
   }
 
+  claim cost.steps() == 0
+
   check_range(start)
   length = @seconds_from(time.date(start), rule) else fail :no_such_day
   micros = Int.of(length * micros_per_second + start.micros()) else fail :out_of_range
@@ -59,6 +61,8 @@ pub fn Period.between_moments(start: Moment, end: Moment, rule: MonthEnd) -> Per
       result.months <= 0 and result.days <= 0 and result.seconds <= 0
     }
   }
+
+  claim cost.steps() <= 4
 
   check_range(start)
   check_range(end)

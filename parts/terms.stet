@@ -81,6 +81,14 @@ pub spec fn outcome(a: Period, b: Period, start: Date, rule: MonthEnd) -> Order?
   :equal
 }
 
+// Whether two periods have the same months, or average lengths that are more than 8 days apart.
+pub spec fn needs_no_search(a: Period, b: Period) -> Bool {
+  a.months == b.months or (a.average_length() - b.average_length()).abs() > 8 * 86_400
+}
+
+// In seconds. An average month is 30.436875 days.
+pub spec fn Period.average_length(self) -> Int { @months * 2_629_746 + @days * 86_400 + @seconds }
+
 pub spec fn Example.shows(self, a: Period, b: Period, rule: MonthEnd) -> Bool {
   outcome(a, b, @start, rule) == @order
 }

@@ -6,6 +6,11 @@ spec fn is_sample(date: Date) -> Bool {
   2000 <= date.year < 2400 and (date.day == 1 or date.day >= 28)
 }
 
+// At least as many as the samples that come before `date`, since a month has five at most.
+spec fn samples_before(date: Date) -> Int {
+  5 * (month_number(date) - 2000 * 12) + max(date.day - 27, 0)
+}
+
 // The sample from which every period is as long as it is from `start`.
 spec fn sample_for(start: Date) -> Date {
   Date {
