@@ -1,0 +1,17 @@
+#!/bin/sh
+# Adds the package to a new program as README.md says to, and runs README.md's example there. It has
+# to print what the comments at the ends of its lines say.
+set -eu
+package=$PWD
+program=$(mktemp -d)
+trap 'rm -rf "$program"' EXIT
+
+cd "$program"
+stet new . tool empty
+stet add "$package" calendar/periods
+sed -n '/^```stet$/,/^```$/p' "$package/README.md" | sed '/^```/d' > src/main.stet
+sed -n 's|^ *Console.print(.*)  // ||p' src/main.stet > expected.txt
+test -s expected.txt
+
+stet run > printed.txt
+diff expected.txt printed.txt
