@@ -63,7 +63,7 @@ The answer is exact. Periods with the same months, or whose average lengths are 
 
 ## What's proved
 These hold for every period, date and month-end rule.
-- Adding the period found between two dates to the first succeeds, and gives the second. So does adding the one between two moments, which is found whenever they're in range and whole seconds apart.
+- Adding the period found between two dates to the first succeeds, and gives the second. So does adding the one between two moments, which is found whenever they're in range and whole seconds apart, as they are after `round_down(1s)`.
 - The period between two dates or two moments has as many months as fit, and its counts all point from the start toward the end. Between moments, its seconds are less than a day.
 - Simplifying leaves the months alone, and doesn't change the date or the moment at which a period ends.
 - When comparison says that the order depends on the start, its two dates show the two different outcomes that it states, and no start has an outcome beyond them. Both periods end in the years 0 to 9999 from those dates, unless the start and the ends span more than 9,600 years. `compare_from` works even then.

@@ -16,6 +16,13 @@ pub proof fn between_moments_leads_to_the_end(start: Moment, end: Moment, rule: 
   }
 }
 
+// A clock's moments always have a period between them, once they're rounded down to a second.
+pub proof fn rounded_moments_have_a_period(start: Moment, end: Moment, rule: MonthEnd) {
+  require periods.is_moment_in_range(start.micros()), periods.is_moment_in_range(end.micros())
+
+  claim Period.between_moments(start.round_down(1s), end.round_down(1s), rule) succeeds
+}
+
 // A caller can't add more months than were found, without passing the end or being refused. The
 // months that were found don't pass it.
 pub proof fn no_whole_month_is_missed(start: Date, end: Date, months: Int, rule: MonthEnd) {

@@ -57,6 +57,13 @@ test "short months mean that going back may not undo going forward" {
   expect month.negated().add_to(there, :keep_end) == date("2027-01-31")
 }
 
+test "part of a day is reported before a refused day, and that before an end out of range" {
+  start = date("9999-12-31")
+  expect Period { months: 2, seconds: 1 }.add_to(start, :refuse) fails :part_of_a_day
+  expect Period { months: 2 }.add_to(start, :refuse) fails :no_such_day
+  expect Period { months: 3 }.add_to(start, :refuse) fails :out_of_range
+}
+
 test "each failure says what went wrong" {
   expect "{DateError.no_such_day}" == "that month has no such day"
   expect "{DateError.out_of_range}" == "the date is outside the years 0 to 9999"

@@ -88,6 +88,19 @@ test "moments have to be whole seconds apart" {
   expect Period.between_moments(start, start + 1s + 1us, :clamp) fails :part_of_a_second
 }
 
+test "rounding down makes a clock's moments whole seconds apart, even before 1970" {
+  start = at("1969-12-31T23:59:59.9Z").round_down(1s)
+  end = at("1970-01-01T00:00:00.2Z").round_down(1s)
+  expect Period.between_moments(start, end, each(MonthEnd.all)) == Period { seconds: 1 }
+}
+
+test "a given moment that's out of range is reported first, and an end that is, last" {
+  last = at("9999-12-31T23:59:59Z")
+  expect Period { months: 2 }.add_to_moment(last + 1s, :refuse) fails :out_of_range
+  expect Period { months: 2 }.add_to_moment(last, :refuse) fails :no_such_day
+  expect Period.between_moments(last + 1.5s, last, :refuse) fails :out_of_range
+}
+
 test "a moment outside the calendar is a failure" {
   first = at("0000-01-01T00:00:00Z")
   last = at("9999-12-31T23:59:59.999999Z")
