@@ -164,10 +164,8 @@ pub proof fn months_keep_the_day(start: Date, months: Int, last: Date, rule: Mon
   claim Period { months }.add_to(start, rule)
     == if rule == :keep_end and is_last_day(start) { last } else { Date { ..last, day: start.day } }
 
-  periods.agrees_with_std(start)
   has_its_own_day(last)
   has_its_own_day(Date { ..last, day: start.day })
-  prove periods.month_number(start) + months == periods.month_number(last)
 }
 
 // If it doesn't have that day, each rule does what its name says.
@@ -197,14 +195,6 @@ proof fn has_its_own_day(date: Date) {
   claim periods.is_in_range(day)
   claim every other: Date {
     if time.epoch_day(other) == day { other == date }
-  }
-
-  periods.agrees_with_std(date)
-  time.epoch_day_round_trip(date)
-  prove every other: Date {
-    if time.epoch_day(other) == day { other == date }
-  } by {
-    time.epoch_day_round_trip(other)
   }
 }
 

@@ -62,12 +62,8 @@ proof fn months_that_fit(start: Date, months: Int, end: Date, rule: MonthEnd) {
   months_are_in_order(month_number(end), month_number(start) + months)
 }
 
-// Of any two months in a row, one has every day that a start can have.
-proof fn short_months_are_apart(month: Int) {
-  claim month_size(month) == 31 or month_size(month + 1) == 31
-}
-
-// Stopping one or two months before the end's month always fits.
+// Stopping one or two months before the end's month always fits, because two short months are never
+// next to each other.
 proof fn nearly_all_months_fit(start: Date, end: Date, rule: MonthEnd) {
   spec apart = month_number(end) - month_number(start)
   claim if apart >= 2 {
@@ -79,14 +75,7 @@ proof fn nearly_all_months_fit(start: Date, end: Date, rule: MonthEnd) {
   }
 
   agrees_with_std(end)
-  short_months_are_apart(month_number(end) - 2)
-  short_months_are_apart(month_number(end) + 1)
   months_follow_on(month_number(end) - 2)
-  months_follow_on(month_number(end) - 1)
-  months_follow_on(month_number(end))
-  months_follow_on(month_number(end) + 1)
-  months_keep_direction(start, apart - 1, rule)
   months_keep_direction(start, apart - 2, rule)
-  months_keep_direction(start, apart + 1, rule)
   months_keep_direction(start, apart + 2, rule)
 }
