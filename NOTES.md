@@ -13,7 +13,8 @@ SPEC.md leaves these open. Each has the answer that the package gives today.
 3. When comparison says that the order depends on the start, its two dates show different outcomes.
 4. When comparison says shorter, equal or longer, no starting date shows otherwise.
 5. A date moves by exactly the period, and only the month-end rule that I chose decides a short month.
-6. I get an exact answer or a failure. Nothing is wrapped, rounded or dropped, and nothing crashes.
+6. I get an exact answer or a failure. Nothing is wrapped, rounded or dropped, and nothing crashes or hangs.
+7. The period between two dates or two moments has as many months as fit, under every month-end rule.
 
 ## Other rules
 - When a call has several reasons to fail, they come in this order: a given moment that's out of range, part of a day or of a second, a refused day, an end that's out of range.

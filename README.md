@@ -74,4 +74,11 @@ These hold for every period, date and month-end rule.
 - Arithmetic is exact, and fails just when a count of the answer doesn't fit in an Int.
 - No call panics, and every call above returns. However long the periods are, adding runs no loop, finding a period tries at most four counts of months, and a comparison tries at most 24,000 starts. It searches none if the months are the same or the average lengths are more than 8 days apart.
 
-The proofs rely on the claims of std's `time`. The messages of the failures are only tested. The time of a comparison was only measured.
+Where the proofs stop:
+- They rely on the claims of std's `time`, and take it that memory doesn't run out.
+- If the months lead outside the years 0 to 9999, there's no Date to describe them by. What's proved there is that they follow parts/terms.stet, which carries the same calendar and rules on without end.
+- The limits on work count a loop's passes, by Stet's model of steps. The time of a comparison was only measured.
+
+Only tested: the messages of the failures, which dates a comparison picks as its examples, the example above and the demo. Nothing checks that a search stops early once it has seen both extremes, which only saves time. No rule is left to a check at run time.
+
+The laws about several calls are in proved.stet. The tests also compare adding, finding a period and comparing with a model that walks the calendar.
