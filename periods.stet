@@ -15,7 +15,6 @@ part parts/terms
 part proofs/calendar
 part proofs/comparing
 
-import cost
 import time { Date }
 
 const months_per_year = 12

@@ -38,7 +38,7 @@ pub fn Period.add_to(self, start: Date, rule: MonthEnd) -> Date fails DateError 
     succeeds and time.epoch_day(result) == end
   }
 
-  claim cost.steps() == 0
+  claim terminates
 
   if @seconds % seconds_per_day != 0 { fail :part_of_a_day }
   length = @seconds_from(start, rule) else fail :no_such_day

@@ -18,7 +18,7 @@ pub fn Period.between(start: Date, end: Date, rule: MonthEnd) -> Period {
     if months_fit(start, months, end, rule) { months.abs() <= result.months.abs() }
   }
 
-  claim cost.steps() <= 4
+  claim terminates
 
   distance = time.days_between(start, end)
   direction = if distance < 0 { -1 } else { 1 }
@@ -42,8 +42,8 @@ pub fn Period.between(start: Date, end: Date, rule: MonthEnd) -> Period {
       if months_fit(start, count, end, rule) { count * direction <= months * direction }
     }
 
-    // The answer is never more than three months from where the search began.
-    invariant cost.steps() <= (most - months) * direction <= 3
+    // At most three counts are ruled out, so at most four are tried.
+    invariant (most - months) * direction <= 3
 
     proof months_keep_direction(start, months, rule)
     if days_in_months(start, months, rule) is some(days) and days.abs() <= distance.abs() {

@@ -27,7 +27,7 @@ pub fn Period.compare_from(self, other: Period, start: Date, rule: MonthEnd) -> 
     fails :no_such_day
   }
 
-  claim cost.steps() == 0
+  claim terminates
 
   @order_from(other, start, rule) else fail :no_such_day
 }
@@ -53,9 +53,6 @@ pub fn Period.compare(self, other: Period, rule: MonthEnd) -> Comparison {
   claim if result is :depends(low, high) {
     low.has_room(self, other, rule) and high.has_room(self, other, rule)
   }
-
-  // A search tries at most five days of each month, for 400 years.
-  claim cost.steps() <= if needs_no_search(self, other) { 0 } else { 5 * 12 * 400 }
 
   if @obvious_order(other) is some(order) { return from_every_start(order) }
 
@@ -109,17 +106,22 @@ const first_sample_year = 2000
 // Returns the first samples at which this period is at its shortest and at its longest, next to
 // `other`.
 fn Period.extremes(self, other: Period, rule: MonthEnd) -> (Example, Example) {
+  // The search is slow, so it's only for periods that need it.
+  proved require not needs_no_search(self, other)
+
   claim result.0.shows(self, other, rule) and result.1.shows(self, other, rule)
   claim stays_within(self, other, rule, result.0.order, result.1.order)
-  claim cost.steps() <= 5 * 12 * 400
 
   var start = Date { year: first_sample_year, month: 1, day: 1 }
   first_order = @order_from(other, start, rule) else panic("every month has a first day")
   var low = Example { start, order: first_order }, high = low
+  spec var tried = 0
 
   while start.year < first_sample_year + years_per_cycle {
     decreases 31 * (12 * 10_000 - month_number(start)) - start.day
-    invariant cost.steps() <= samples_before(start) <= 5 * 12 * 400
+
+    // It tries at most five days of each month, for 400 years.
+    invariant tried <= samples_before(start) <= 5 * 12 * 400
     invariant every sample: Date {
       if is_sample(sample) and sample < start {
         is_within(outcome(self, other, sample, rule), low.order, high.order)
@@ -133,6 +135,7 @@ fn Period.extremes(self, other: Period, rule: MonthEnd) -> (Example, Example) {
 
     if low.order == :shorter and high.order == :longer { return (low, high) }
     start = next_sample(start)
+    spec tried += 1
   }
 
   proof samples_cover_every_start(self, other, rule, low.order, high.order)

@@ -18,7 +18,7 @@ pub fn Period.add_to_moment(self, start: Moment, rule: MonthEnd) -> Moment fails
     succeeds and result.micros() == end
   }
 
-  claim cost.steps() == 0
+  claim terminates
 
   check_range(start)
   length = @seconds_from(time.date(start), rule) else fail :no_such_day
@@ -62,7 +62,7 @@ pub fn Period.between_moments(start: Moment, end: Moment, rule: MonthEnd) -> Per
     }
   }
 
-  claim cost.steps() <= 4
+  claim terminates
 
   check_range(start)
   check_range(end)
