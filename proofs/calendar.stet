@@ -75,7 +75,6 @@ proof fn nearly_all_months_fit(start: Date, end: Date, rule: MonthEnd) {
   }
 
   agrees_with_std(end)
-  months_follow_on(month_number(end) - 2)
   months_keep_direction(start, apart - 2, rule)
   months_keep_direction(start, apart + 2, rule)
 }
