@@ -79,6 +79,6 @@ Where the proofs stop:
 - If the months lead outside the years 0 to 9999, there's no Date to describe them by. What's proved there is that they follow parts/terms.stet, which carries the same calendar and rules on without end.
 - The limits on the two searches count their loops' passes, and not the work in a pass or outside the loop. The time of a comparison was only measured.
 
-Only tested: the messages of the failures, which dates a comparison picks as its examples, the example above and the demo. Nothing checks that a search stops early once it has seen both extremes, which only saves time. No rule is left to a check at run time.
+Only tested: the messages of the failures, which dates a comparison picks as its examples, the example above and the demo. Nothing checks that a search stops early once it has seen both extremes, or that an example that needs room is moved no further than it has to be. No rule is left to a check at run time.
 
 The laws about several calls are in proved.stet. The tests also compare adding, finding a period and comparing with a model that walks the calendar.
