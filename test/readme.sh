@@ -1,6 +1,7 @@
 #!/bin/sh
 # Adds the package to a new program as README.md says to, and runs README.md's example there. It has
-# to print what the comments at the ends of its lines say.
+# to print what the comments at the ends of its lines say. README.md says that every call returns,
+# so adding the package mustn't warn that one may not.
 set -eu
 package=$PWD
 program=$(mktemp -d)
@@ -8,7 +9,9 @@ trap 'rm -rf "$program"' EXIT
 
 cd "$program"
 stet new . tool empty
-stet add "$package" calendar/periods
+stet add "$package" calendar/periods > added.txt 2>&1 || { cat added.txt; exit 1; }
+if grep 'may not terminate' added.txt; then exit 1; fi
+
 sed -n '/^```stet$/,/^```$/p' "$package/README.md" | sed '/^```/d' > src/main.stet
 sed -n 's|^ *Console.print(.*)  // ||p' src/main.stet > expected.txt
 test -s expected.txt
