@@ -5,6 +5,7 @@
 pub module
 
 must not panic
+must terminate
 
 part parts/calendar
 part parts/applying
