@@ -72,13 +72,13 @@ These hold for every period, date and month-end rule.
 - Adding months keeps the day of the month if the month that's reached has it, except that `:keep_end` goes from a last day to a last day. In a month that's too short, `:clamp` and `:keep_end` stop at its last day, `:first_of_next` goes to the next first, `:spill` carries the extra days over, and `:refuse` fails. From one start, more months always end later.
 - The days are added after the months, and the seconds last. A moment's months and days keep its time of day. Adding fails just when the day is refused, the start or the end is out of range, or a date would lose part of a day.
 - Arithmetic is exact, and fails just when a count of the answer doesn't fit in an Int.
-- No call panics, and every call above returns. However long the periods are, the search for a period tries at most four counts of months, and a comparison's search tries at most 24,000 starts. A comparison doesn't search at all if the months are the same or the average lengths are more than 8 days apart.
+- No call panics, and every call above returns. However long the periods are, the search for a period tries at most four counts of months, and a comparison's search tries at most 24,000 starts, and stops once it has seen both a shorter and a longer outcome. A comparison doesn't search at all if the months are the same or the average lengths are more than 8 days apart.
 
 Where the proofs stop:
 - They rely on the claims of std's `time`, and take it that memory doesn't run out.
 - If the months lead outside the years 0 to 9999, there's no Date to describe them by. What's proved there is that they follow parts/terms.stet, which carries the same calendar and rules on without end.
 - The limits on the two searches count their loops' passes, and not the work in a pass or outside the loop. The time of a comparison was only measured.
 
-Only tested: the messages of the failures, which dates a comparison picks as its examples, the example above and the demo. Nothing checks that a search stops early once it has seen both extremes, or that an example that needs room is moved no further than it has to be. No rule is left to a check at run time.
+Only tested: the messages of the failures, which dates a comparison picks as its examples, the example above and the demo. Nothing checks that an example that needs room is moved no further than it has to be. No rule is left to a check at run time.
 
 The laws about several calls are in proved.stet. The tests also compare adding, finding a period and comparing with a model that walks the calendar.

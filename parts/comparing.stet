@@ -122,6 +122,10 @@ fn Period.extremes(self, other: Period, rule: MonthEnd) -> (Example, Example) {
 
     // It tries at most five days of each month, for 400 years.
     invariant tried <= samples_before(start) <= 5 * 12 * 400
+
+    // It stops once it has seen both a shorter and a longer outcome.
+    invariant low.order != :shorter or high.order != :longer
+
     invariant every sample: Date {
       if is_sample(sample) and sample < start {
         is_within(outcome(self, other, sample, rule), low.order, high.order)
