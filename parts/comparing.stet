@@ -166,6 +166,17 @@ fn next_sample(date: Date) -> Date {
 fn Example.with_room(self, a: Period, b: Period, rule: MonthEnd) -> Example {
   proved require @shows(a, b, rule)
   claim result.order == @order and result.shows(a, b, rule) and result.has_room(a, b, rule)
+  claim result == self
+    or is_whole_cycles_from(@start, result.start) and can_try(a, b, result.start, rule)
+  claim every other: Date {
+    if is_whole_cycles_from(@start, other) and can_try(a, b, other, rule) {
+      can_try(a, b, result.start, rule)
+        and (result.start.year - @start.year).abs() <= (other.year - @start.year).abs()
+    }
+  } by {
+    same_length_a_cycle_apart(a, @start, other, rule)
+    same_length_a_cycle_apart(b, @start, other, rule)
+  }
 
   a_length = a.seconds_from(@start, rule) else panic("an example isn't refused")
   b_length = b.seconds_from(@start, rule) else panic("an example isn't refused")

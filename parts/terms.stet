@@ -93,14 +93,22 @@ pub spec fn Example.shows(self, a: Period, b: Period, rule: MonthEnd) -> Bool {
   outcome(a, b, @start, rule) == @order
 }
 
-// Whether both periods end in the years 0 to 9999, unless the start and the two ends span more
-// than 9,600 years.
+// Whether both periods end in the years 0 to 9999, if they begin at midnight on `start`.
+pub spec fn can_try(a: Period, b: Period, start: Date, rule: MonthEnd) -> Bool {
+  is_in_range(time.epoch_day(start) + a.length(start, rule).floor_div(86_400))
+    and is_in_range(time.epoch_day(start) + b.length(start, rule).floor_div(86_400))
+}
+
+// Whether an example can be tried, unless its start and the two ends span more than 9,600 years.
 pub spec fn Example.has_room(self, a: Period, b: Period, rule: MonthEnd) -> Bool {
-  begins = time.epoch_day(@start) * 86_400
-  earliest = begins + min(0, min(a.length(@start, rule), b.length(@start, rule)))
-  latest = begins + max(0, max(a.length(@start, rule), b.length(@start, rule)))
-  latest - earliest > 24 * 146_097 * 86_400
-    or is_in_range(earliest.floor_div(86_400)) and is_in_range(latest.floor_div(86_400))
+  earliest = min(0, min(a.length(@start, rule), b.length(@start, rule)))
+  latest = max(0, max(a.length(@start, rule), b.length(@start, rule)))
+  latest - earliest > 24 * 146_097 * 86_400 or can_try(a, b, @start, rule)
+}
+
+// Whether two dates are at the same place in the calendar's 400-year cycle.
+pub spec fn is_whole_cycles_from(start: Date, other: Date) -> Bool {
+  (other.year - start.year) % 400 == 0 and other.month == start.month and other.day == start.day
 }
 
 // Whether every start that has an outcome has one from `low` to `high`.

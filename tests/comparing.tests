@@ -82,6 +82,24 @@ test "examples leave room to add even very long periods" {
   expect a.add_to(high.start, :clamp) > b.add_to(high.start, :clamp)
 }
 
+// The dates that show the order of a month and thirty days, each after the same number of years.
+fn example_dates(years: Int) -> Text {
+  a = Period.of(years: years, months: 1)
+  b = Period.of(years: years, days: 30)
+  :depends(low, high) = a.compare(b, :clamp) else panic("a month has 30 days or 31")
+  "{low.start} {high.start}"
+}
+
+// An example is moved by as few 400-year cycles as will make room for both periods.
+test example_dates {
+  7999  => "2000-01-30 2000-01-01"
+  8000  => "1600-01-31 1600-01-01"
+  9999  => "0000-01-30 0000-01-01"
+  -2000 => "2000-01-31 2000-01-01"
+  -2001 => "2400-01-30 2400-01-01"
+  -9600 => "9600-01-31 9600-01-01"
+}
+
 test "periods that are longer than the calendar still get examples" {
   a = Period.of(years: 40_000, months: 1)
   b = Period.of(years: 40_000, days: 30)
