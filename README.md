@@ -57,7 +57,7 @@ Dates are std's `time.Date`: Gregorian, in the years 0 to 9999. A day is always 
 Short months mean that adding a period and then its negation may not lead back, and that `between(b, a)` may not be the negation of `between(a, b)`.
 
 ## Comparing
-The two examples in `:depends` are the extremes, with the shorter outcome first. So one month against 31 days gives `:shorter` and `:equal`, which tells you that it's never longer. Under `:refuse`, a start that's refused for either period is left out.
+The two examples in `:depends` are the extremes, with the shorter outcome first. So one month against 31 days gives `:shorter` and `:equal`, which tells you that it's never longer. Under `:refuse`, a start that's refused for either period is left out. That hides nothing, since the rule only changes the examples' dates, and not the outcomes.
 
 The answer is exact. Periods with the same months, or whose average lengths are more than 8 days apart, are compared at once. Others take a search of the calendar's 400-year cycle, which is about a millisecond at most.
 
@@ -79,6 +79,6 @@ Where the proofs stop:
 - If the months lead outside the years 0 to 9999, there's no Date to describe them by. What's proved there is that they follow parts/terms.stet, which carries the same calendar and rules on without end.
 - The limits on the two searches count their loops' passes, and not the work in a pass or outside the loop. The time of a comparison was only measured.
 
-Only tested: the messages of the failures, which dates a comparison picks as its examples, the example above and the demo. No rule is left to a check at run time.
+Only tested: the messages of the failures, which dates a comparison picks as its examples, that its outcomes are the same under every rule, the example above and the demo. No rule is left to a check at run time.
 
 The laws about several calls are in proved.stet. The tests also compare adding, finding a period and comparing with a model that walks the calendar.

@@ -131,3 +131,15 @@ test "comparing agrees with the model on every day of six years" (
   expect extremes(Period { months }, Period { months: other_months, days }, rule)
     == (in_order[0], in_order[in_order.size - 1])
 }
+
+type ManyMonths = Int where -5000 <= it <= 5000  // This reaches past a whole 400-year cycle.
+
+test "leaving out the refused starts hides no outcome that another rule has" (
+  months: ManyMonths,
+  other_months: ManyMonths,
+  offset: NearTie,
+) {
+  a = Period { months }
+  b = Period { months: other_months, days: (months - other_months) * 146_097 / 4800 + offset }
+  expect extremes(a, b, each(:clamp, :keep_end, :first_of_next, :spill)) == extremes(a, b, :refuse)
+}
