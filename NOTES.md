@@ -6,6 +6,7 @@ SPEC.md leaves these open. Each has the answer that the package gives today.
 - **Is a day always 86,400 seconds?** Yes. There are no time zones or leap seconds, so simplifying turns seconds into days.
 - **Does "never longer, but sometimes equal" depend on the start?** Yes. One month against 31 days has two outcomes, so it's dependent.
 - **What is the period between moments that differ by part of a second?** A failure, since rounding would break rule 1.
+- **Must a comparison's examples be dates that the periods can be added to, even past 9,600 years?** No. For 9,601 years back plus a month, against the same plus 30 days, the examples are in 2000. Adding fails there with `:out_of_range`, though it works from 9999-01-31, and only `compare_from` shows the outcomes. The alternative is a search that prefers starts with room, which would only help periods of 9,600 to 10,000 years.
 
 ## Rules that must always hold
 1. Adding the period found between two dates to the first gives the second, under every month-end rule.

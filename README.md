@@ -57,7 +57,9 @@ Dates are std's `time.Date`: Gregorian, in the years 0 to 9999. A day is always 
 Short months mean that adding a period and then its negation may not lead back, and that `between(b, a)` may not be the negation of `between(a, b)`.
 
 ## Comparing
-The two examples in `:depends` are the extremes, with the shorter outcome first. So one month against 31 days gives `:shorter` and `:equal`, which tells you that it's never longer. Under `:refuse`, a start that's refused for either period is left out. That hides nothing, since the rule only changes the examples' dates, and not the outcomes.
+The two examples in `:depends` show the two extreme outcomes, with the shorter one first. So one month against 31 days gives `:shorter` and `:equal`, which tells you that it's never longer. Under `:refuse`, a start that's refused for either period is left out. That hides nothing, since the rule only changes the examples' dates, and not the outcomes.
+
+An example is one date with that outcome, and not the date on which the lengths differ most. To try it, call `compare_from`, or add both periods to it. If a period has part of a day, add them to its `start_of_day()`.
 
 The answer is exact. Periods with the same months, or whose average lengths are more than 8 days apart, are compared at once. Others take a search of the calendar's 400-year cycle, which is about a millisecond at most.
 

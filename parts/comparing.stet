@@ -13,7 +13,7 @@ pub type Comparison =
   | shorter
   | equal
   | longer
-  // The examples are the two extremes, with the shorter outcome first. So if the second one is
+  // The examples show the two extreme outcomes, with the shorter one first. So if the second is
   // `:equal`, the period is never longer, and if the first is, it's never shorter.
   | depends(Example, Example)
 
@@ -103,8 +103,7 @@ fn Period.obvious_order(self, other: Period) -> Order? {
 // Any 400 years have every outcome. These ones give examples that look familiar.
 const first_sample_year = 2000
 
-// Returns the first samples at which this period is at its shortest and at its longest, next to
-// `other`.
+// Returns the first sample with each of the two extreme outcomes, with the shorter one first.
 fn Period.extremes(self, other: Period, rule: MonthEnd) -> (Example, Example) {
   // The search is slow, so it's only for periods that need it.
   proved require not needs_no_search(self, other)

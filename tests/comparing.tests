@@ -106,6 +106,15 @@ test "periods that are longer than the calendar still get examples" {
   expect a.compare(b, :clamp) == month.compare(Period { days: 30 }, :clamp)
 }
 
+// NOTES.md asks whether these should be dates that the periods can be added to.
+test "examples still show their outcomes when the periods go back more than 9,600 years" {
+  a = Period.of(years: -9601, months: 1)
+  b = Period.of(years: -9601, days: 30)
+  :depends(low, high) = a.compare(b, :clamp) else panic("a month has 30 days or 31")
+  expect a.compare_from(b, low.start, :clamp) == :shorter
+  expect a.compare_from(b, high.start, :clamp) == :longer
+}
+
 type ShortMonths = Int where -13 <= it <= 13
 type NearTie = Int where -10 <= it <= 10  // This reaches past where the search is skipped.
 
