@@ -68,7 +68,7 @@ These hold for every period, date and month-end rule.
 - Adding the period found between two dates to the first succeeds, and gives the second. So does adding the one between two moments, which is found whenever they're in range and whole seconds apart, as they are after `round_down(1s)`.
 - The period between two dates or two moments has as many months as fit, and its counts all point from the start toward the end. Between moments, its seconds are less than a day.
 - Simplifying leaves the months alone, and doesn't change the date or the moment at which a period ends.
-- When comparison says that the order depends on the start, its two dates show the two different outcomes that it states, and no start has an outcome beyond them. Both periods end in the years 0 to 9999 from those dates, unless the start and the ends span more than 9,600 years. `compare_from` works even then. An example that needs room is moved by as few 400-year cycles as will give it that.
+- When comparison says that the order depends on the start, its two dates show the two different outcomes that it states, and no start has an outcome beyond them. Both periods end in the years 0 to 9999 from those dates, unless the start and the ends span more than 9,600 years. `compare_from` works even then. To keep the ends in range, an example is moved by as few 400-year cycles as possible.
 - When it says shorter, equal or longer, no starting date or moment shows otherwise. Days up to the 28th are never refused, so there's always a start that shows it.
 - `compare_from` gives the order in which the two periods end.
 - Adding months keeps the day of the month if the month that's reached has it, except that `:keep_end` goes from a last day to a last day. In a month that's too short, `:clamp` and `:keep_end` stop at its last day, `:first_of_next` goes to the next first, `:spill` carries the extra days over, and `:refuse` fails. From one start, more months always end later.
