@@ -1,12 +1,7 @@
 # Notes
 
 ## Open questions
-SPEC.md leaves these open. Each has the answer that the package gives today.
-- **Which month-end rules?** Five: clamp, keep to the end of the month, first of the next month, spill over, and refuse. None is a default.
-- **Is a day always 86,400 seconds?** Yes. There are no time zones or leap seconds, so simplifying turns seconds into days.
-- **Does "never longer, but sometimes equal" depend on the start?** Yes. One month against 31 days has two outcomes, so it's dependent.
-- **What is the period between moments that differ by part of a second?** A failure, since rounding would break rule 1.
-- **Must a comparison's examples be dates that the periods can be added to, even past 9,600 years?** No. For 9,601 years back plus a month, against the same plus 30 days, the examples are in 2000. Adding fails there with `:out_of_range`, though it works from 9999-01-31, and only `compare_from` shows the outcomes. The alternative is a search that prefers starts with room, which would only help periods of 9,600 to 10,000 years.
+None.
 
 ## Rules that must always hold
 1. Adding the period found between two dates to the first gives the second, under every month-end rule.
@@ -14,9 +9,23 @@ SPEC.md leaves these open. Each has the answer that the package gives today.
 3. When comparison says that the order depends on the start, its two dates show different outcomes.
 4. When comparison says shorter, equal or longer, no starting date shows otherwise.
 5. A date moves by exactly the period, and only the month-end rule that I chose decides a short month.
-6. I get an exact answer or a failure. Nothing is wrapped, rounded or dropped, and nothing crashes or hangs.
+6. I get an exact answer or a failure. Nothing is wrapped or dropped, and nothing crashes or hangs. Only the charge for part of a cycle is rounded.
 7. The period between two dates or two moments has as many months as fit, under every month-end rule.
+8. Every date from a schedule's first date on is in exactly one cycle, and no cycle is empty.
+9. Each renewal is the date I'd get by adding that multiple of the period myself.
+10. No cent is lost or invented: a whole cycle costs exactly its price, and wherever I cut a span in two, the two charges add up to the charge for the whole.
 
 ## Other rules
-- When a call has several reasons to fail, they come in this order: a given moment that's out of range, part of a day or of a second, a refused day, an end that's out of range.
+- No month-end rule is a default.
+- When a call on a period has several reasons to fail, they come in this order: a given moment that's out of range, part of a day or of a second, a refused day, an end that's out of range.
 - Only the end has to be in the years 0 to 9999. The months may pass outside them if the days come back.
+- Past 9,600 years, a comparison's examples needn't be dates that the periods can be added to, even if there are such dates. For 9,601 years back plus a month, against the same plus 30 days, the examples are in 2000, and only `compare_from` shows their outcomes.
+- A schedule's period has whole days, counting its seconds. Its months and its days are then not negative, and not both zero. No period is too long.
+- Renewal n is n times the period from the first date. Under `:refuse`, a refused renewal is skipped, and the others keep their numbers.
+- A cycle runs from a renewal up to the next that isn't skipped, and has the first one's number. Before the first date there's no cycle, and the next renewal is renewal 0.
+- A span has its first date but not its second, and may be empty.
+- The first d days of a cycle of L days cost price × d ÷ L, rounded toward zero, and later days cost the difference between two such amounts. Days before the first date are free, and a negative price is a credit.
+- A question to a schedule fails for a backward span first, then for a cycle that ends after the year 9999, and then for a charge that doesn't fit in an Int. A list of renewals fails only for a backward span.
+- The next renewal, a date's cycle, and a list or a charge for a short span are about as quick 7,000 years after the first date as in its first year.
+- A schedule has its renewals even where `times` would overflow, as it can if a period's huge days and seconds nearly cancel out.
+- No span has the day 9999-12-31, so a renewal on that day is never listed. It can still be the next renewal, and end a cycle.
