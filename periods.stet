@@ -12,6 +12,7 @@ part parts/applying
 part parts/between
 part parts/moments
 part parts/comparing
+part parts/schedules
 part parts/terms
 part proofs/calendar
 part proofs/comparing

@@ -1,5 +1,5 @@
 // A slow, plain calendar to check the package against, and inputs that the tests share.
-import periods { MonthEnd }
+import periods { MonthEnd, Period, Renewal, Schedule }
 import time { Date }
 
 pub type FewMonths = Int where -60 <= it <= 60
@@ -29,4 +29,44 @@ pub fn walk(start: Date, months: Int, days: Int, rule: MonthEnd) -> Date? {
 
 pub fn moved(start: Date, days: Int) -> Date {
   start.plus_days(days) else panic("the model has left the calendar")
+}
+
+// Every renewal that isn't skipped, through the first one after `last`.
+pub fn walk_renewals(
+  first: Date,
+  months: Int,
+  days: Int,
+  rule: MonthEnd,
+  last: Date,
+) -> List<Renewal> {
+  var renewals = List<Renewal>(), number = 0
+  loop {
+    if walk(first, months * number, days * number, rule) is some(day) {
+      renewals.push(Renewal { number, date: day })
+      if day > last { return renewals }
+    }
+
+    number += 1
+  }
+}
+
+// Small periods to make schedules from, as months and days.
+pub const steps: List<(Int, Int)> = [
+  (0, 1),
+  (0, 7),
+  (1, 0),
+  (1, 1),
+  (1, 15),
+  (2, 40),
+  (3, 0),
+  (12, 0),
+]
+
+// First dates that the rules treat differently. From 2096, the year 2100 has no leap day.
+pub const first_dates: List<Text> = [
+  "2027-01-01", "2027-01-31", "2027-02-28", "2026-11-30", "2096-02-29",
+]
+
+pub fn monthly(first: Str, rule: MonthEnd) -> Schedule {
+  Schedule.new(date(first), Period { months: 1 }, rule)
 }

@@ -1,0 +1,74 @@
+// Schedules, their renewals and their cycles.
+
+part of periods
+
+// Why a schedule couldn't be made, or couldn't answer.
+pub type ScheduleError =
+  // The period's seconds aren't a whole number of days.
+  | part_of_a_day
+  // The period's months or days are negative, or both are zero.
+  | not_forward
+  // A span's second date is before its first.
+  | backward
+
+ScheduleError is Shown {
+  fn text(self) -> LogLine {
+    match self {
+      :part_of_a_day => "a schedule's period can't have part of a day"
+      :not_forward => "a schedule's period has to go forward"
+      :backward => "the span ends before it begins"
+    }
+  }
+}
+
+// Dates that recur. Renewal n is where n times the period ends, if it begins on the first date.
+pub type Schedule {
+  pub readonly first: Date,
+  pub readonly period: Period,
+  pub readonly rule: MonthEnd,
+}
+
+// One of a schedule's dates. Renewal 0 is the first date.
+pub data Renewal { number: Int, date: Date }
+
+// Makes a schedule. The period's seconds count as days, so 48 hours is two days. Under `:refuse`, a
+// renewal that's refused is skipped, and the others keep their numbers.
+pub fn Schedule.new(first: Date, period: Period, rule: MonthEnd) -> Schedule fails ScheduleError {
+  if period.seconds % seconds_per_day != 0 { fail :part_of_a_day }
+  days = period.whole_days()
+  if period.months < 0 or days < 0 or period.months == 0 and days == 0 { fail :not_forward }
+  Schedule { first, period, rule }
+}
+
+// Returns the renewals from `from` up to, but not including, `to`. It fails only with `:backward`.
+pub fn Schedule.renewals(self, from: Date, to: Date) -> List<Renewal> fails ScheduleError {
+  if to < from { fail :backward }
+
+  var found = List<Renewal>()
+  for number in @estimate(from)..@estimate(to) + 2 {
+    if @renewal(number) is some(renewal) and from <= renewal.date < to { found.push(renewal) }
+  }
+
+  found
+}
+
+// Returns the renewal with this number, or none if it's skipped or after the year 9999.
+fn Schedule.renewal(self, number: Int) -> Renewal? {
+  months = try Int.of(i128(@period.months) * number)
+  days = try Int.of(@period.whole_days() * number)
+  date = Period { months, days }.add_to(@first, @rule) catch _ { return none }
+  Renewal { number, date }
+}
+
+// Returns how many periods of average length fit from the first date to `date`, so that no search
+// has to walk there. Renewals with lower numbers are before `date`, and those from two higher on
+// are after it.
+fn Schedule.estimate(self, date: Date) -> Int {
+  if date < @first { return 0 }
+
+  average = i128(@period.months) * seconds_per_average_month + @period.fixed_seconds()
+  Int(i128(time.days_between(@first, date)) * seconds_per_day / average)
+}
+
+// The days, with the seconds counted as days. There may be too many for an Int.
+fn Period.whole_days(self) -> i128 { i128(@days) + @seconds / seconds_per_day }
