@@ -10,6 +10,8 @@ pub type ScheduleError =
   | not_forward
   // A span's second date is before its first.
   | backward
+  // The answer needs a renewal that's after the year 9999.
+  | out_of_range
 
 ScheduleError is Shown {
   fn text(self) -> LogLine {
@@ -17,6 +19,7 @@ ScheduleError is Shown {
       :part_of_a_day => "a schedule's period can't have part of a day"
       :not_forward => "a schedule's period has to go forward"
       :backward => "the span ends before it begins"
+      :out_of_range => "the next renewal is after the year 9999"
     }
   }
 }
@@ -31,6 +34,19 @@ pub type Schedule {
 // One of a schedule's dates. Renewal 0 is the first date.
 pub data Renewal { number: Int, date: Date }
 
+// The days from one renewal up to, but not including, the next that isn't skipped.
+pub data Cycle {
+  // The number of the renewal that begins it.
+  number: Int,
+  begins: Date,
+  next_begins: Date,
+  // Its days before the date that was asked about.
+  days_used: Int,
+  days: Int,
+}
+
+const last_date = Date { year: 9999, month: 12, day: 31 }
+
 // Makes a schedule. The period's seconds count as days, so 48 hours is two days. Under `:refuse`, a
 // renewal that's refused is skipped, and the others keep their numbers.
 pub fn Schedule.new(first: Date, period: Period, rule: MonthEnd) -> Schedule fails ScheduleError {
@@ -38,6 +54,31 @@ pub fn Schedule.new(first: Date, period: Period, rule: MonthEnd) -> Schedule fai
   days = period.whole_days()
   if period.months < 0 or days < 0 or period.months == 0 and days == 0 { fail :not_forward }
   Schedule { first, period, rule }
+}
+
+// Returns the first renewal that's strictly after `date`. It fails only with `:out_of_range`.
+pub fn Schedule.next_renewal(self, date: Date) -> Renewal fails ScheduleError {
+  for number in @estimate(date)..@estimate(last_date) + 2 {
+    if @renewal(number) is some(renewal) and renewal.date > date { return renewal }
+  }
+
+  fail :out_of_range
+}
+
+// Returns the cycle that `date` is in, or none if it's before the first date. It fails only with
+// `:out_of_range`, when the next renewal does.
+pub fn Schedule.cycle_of(self, date: Date) -> Cycle? fails ScheduleError {
+  if date < @first { return none }
+
+  latest = @latest_renewal(date)
+  next = @next_renewal(date)
+  Cycle {
+    number: latest.number,
+    begins: latest.date,
+    next_begins: next.date,
+    days_used: time.days_between(latest.date, date),
+    days: time.days_between(latest.date, next.date),
+  }
 }
 
 // Returns the renewals from `from` up to, but not including, `to`. It fails only with `:backward`.
@@ -50,6 +91,17 @@ pub fn Schedule.renewals(self, from: Date, to: Date) -> List<Renewal> fails Sche
   }
 
   found
+}
+
+// Returns the last renewal that's on or before `date`.
+fn Schedule.latest_renewal(self, date: Date) -> Renewal {
+  require date >= @first
+
+  for number in reverse 1..@estimate(date) + 2 {
+    if @renewal(number) is some(renewal) and renewal.date <= date { return renewal }
+  }
+
+  Renewal { number: 0, date: @first }
 }
 
 // Returns the renewal with this number, or none if it's skipped or after the year 9999.

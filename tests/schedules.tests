@@ -67,6 +67,7 @@ test "each of a schedule's failures says what went wrong" {
   expect "{ScheduleError.part_of_a_day}" == "a schedule's period can't have part of a day"
   expect "{ScheduleError.not_forward}" == "a schedule's period has to go forward"
   expect "{ScheduleError.backward}" == "the span ends before it begins"
+  expect "{ScheduleError.out_of_range}" == "the next renewal is after the year 9999"
 }
 
 test "the renewals in a span agree with the model" {

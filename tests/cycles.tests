@@ -1,0 +1,123 @@
+import periods { Cycle, MonthEnd, Period, Schedule }
+import time { Date }
+import ./model { date, first_dates, monthly, moved, steps, walk_renewals }
+
+fn next(schedule: Schedule, day: Str) -> Text {
+  renewal = schedule.next_renewal(date(day))
+  "{renewal.number} on {renewal.date}"
+}
+
+fn cycle(schedule: Schedule, day: Str) -> Text {
+  found = schedule.cycle_of(date(day)) else return "none"
+  "{found.number}: {found.begins} to {found.next_begins}, {found.days_used} of {found.days}"
+}
+
+test "a cycle has the renewal that begins it, but not the next" {
+  schedule = monthly("2027-01-31", :clamp)
+  expect cycle(schedule, "2027-03-10") == "1: 2027-02-28 to 2027-03-31, 10 of 31"
+  expect cycle(schedule, "2027-03-31") == "2: 2027-03-31 to 2027-04-30, 0 of 30"
+  expect next(schedule, "2027-03-31") == "3 on 2027-04-30"
+}
+
+test "before the first date there's no cycle, and the next renewal is the first" {
+  schedule = monthly("2027-01-31", :clamp)
+  day = each("2027-01-30", "0000-01-01")
+  expect cycle(schedule, day) == "none"
+  expect next(schedule, day) == "0 on 2027-01-31"
+}
+
+test "a cycle runs on through skipped renewals" {
+  expect cycle(monthly("2027-01-31", :refuse), "2027-03-10")
+    == "0: 2027-01-31 to 2027-03-31, 38 of 59"
+
+  leap_days = Schedule.new(date("2096-02-29"), Period.of(years: 1), :refuse)
+  expect next(leap_days, "2096-02-29") == "8 on 2104-02-29"
+  expect cycle(leap_days, "2104-02-28") == "0: 2096-02-29 to 2104-02-29, 2920 of 2921"
+}
+
+fn quarter_of_march_1(rule: MonthEnd) -> Text {
+  cycle(Schedule.new(date("2026-11-30"), Period { months: 3 }, rule), "2027-03-01")
+}
+
+test quarter_of_march_1 {
+  :clamp         => "1: 2027-02-28 to 2027-05-30, 1 of 91"
+  :keep_end      => "1: 2027-02-28 to 2027-05-31, 1 of 92"
+  :first_of_next => "1: 2027-03-01 to 2027-05-30, 0 of 90"
+  :spill         => "0: 2026-11-30 to 2027-03-02, 91 of 92"
+  :refuse        => "0: 2026-11-30 to 2027-05-30, 91 of 181"
+}
+
+test "48 hours make a cycle of two days" {
+  schedule = Schedule.new(date("2027-01-01"), Period.of(hours: 48), :clamp)
+  expect cycle(schedule, "2027-01-06") == "2: 2027-01-05 to 2027-01-07, 1 of 2"
+}
+
+test "a cycle that ends after the year 9999 is out of range" {
+  schedule = monthly("2027-01-15", :clamp)
+  expect cycle(schedule, "9999-12-14") == "95674: 9999-11-15 to 9999-12-15, 29 of 30"
+  expect cycle(schedule, "9999-12-15") fails :out_of_range
+  expect next(schedule, "9999-12-15") fails :out_of_range
+
+  // Every later renewal in the calendar is skipped.
+  leap_days = Schedule.new(date("2028-02-29"), Period.of(years: 1), :refuse)
+  expect next(leap_days, "9996-02-29") fails :out_of_range
+
+  endless = Schedule.new(date("2027-01-31"), Period { months: Int.max_value() }, each(MonthEnd.all))
+  expect next(endless, "2027-01-30") == "0 on 2027-01-31"
+  expect cycle(endless, "2027-01-31") fails :out_of_range
+}
+
+test "a renewal may be on the calendar's last day" {
+  daily = Schedule.new(date("0000-01-01"), Period { days: 1 }, :clamp)
+  expect cycle(daily, "9999-12-30") == "3652423: 9999-12-30 to 9999-12-31, 0 of 1"
+  expect next(daily, "9999-12-31") fails :out_of_range
+}
+
+test "cycles and next renewals agree with the model" {
+  first = date(each(first_dates))
+  (months, days) = each(steps)
+  rule = each(MonthEnd.all)
+  schedule = Schedule.new(first, Period { months, days }, rule)
+  all = walk_renewals(first, months, days, rule, moved(first, 800))
+
+  for at in 1..all.size {
+    (latest, following) = (all[at - 1], all[at])
+    cycle_days = latest.date.through(moved(following.date, -1))
+    for days_used, day in cycle_days {
+      expect schedule.next_renewal(day) == following
+      expect schedule.cycle_of(day) == Cycle {
+        number: latest.number,
+        begins: latest.date,
+        next_begins: following.date,
+        days_used,
+        days: cycle_days.size,
+      }
+    }
+  }
+}
+
+test "however far off a date is, its cycle's ends are multiples of the period" (
+  first: Date,
+  day: Date,
+) {
+  (months, days) = each(steps)
+  (period, rule) = (Period { months, days }, each(MonthEnd.all))
+  schedule = Schedule.new(first, period, rule)
+
+  // No cycle of these periods is longer than eight years.
+  following = schedule.next_renewal(day) catch :out_of_range {
+    expect day.year >= 9992
+    return
+  }
+
+  expect period.times(following.number).add_to(first, rule) == following.date
+  if schedule.cycle_of(day) is some(found) {
+    expect period.times(found.number).add_to(first, rule) == found.begins
+    expect found.begins <= day < found.next_begins and found.next_begins == following.date
+    for number in found.number + 1..following.number {
+      expect period.times(number).add_to(first, rule) fails :no_such_day
+    }
+  } else {
+    expect day < first and following.number == 0
+  }
+}
