@@ -13,6 +13,7 @@ part parts/between
 part parts/moments
 part parts/comparing
 part parts/schedules
+part parts/charging
 part parts/terms
 part proofs/calendar
 part proofs/comparing

@@ -12,6 +12,8 @@ pub type ScheduleError =
   | backward
   // The answer needs a renewal that's after the year 9999.
   | out_of_range
+  // A charge doesn't fit in an Int.
+  | overflow
 
 ScheduleError is Shown {
   fn text(self) -> LogLine {
@@ -20,6 +22,7 @@ ScheduleError is Shown {
       :not_forward => "a schedule's period has to go forward"
       :backward => "the span ends before it begins"
       :out_of_range => "the next renewal is after the year 9999"
+      :overflow => "the charge has too many cents"
     }
   }
 }
@@ -69,16 +72,7 @@ pub fn Schedule.next_renewal(self, date: Date) -> Renewal fails ScheduleError {
 // `:out_of_range`, when the next renewal does.
 pub fn Schedule.cycle_of(self, date: Date) -> Cycle? fails ScheduleError {
   if date < @first { return none }
-
-  latest = @latest_renewal(date)
-  next = @next_renewal(date)
-  Cycle {
-    number: latest.number,
-    begins: latest.date,
-    next_begins: next.date,
-    days_used: time.days_between(latest.date, date),
-    days: time.days_between(latest.date, next.date),
-  }
+  @cycle_around(date)
 }
 
 // Returns the renewals from `from` up to, but not including, `to`. It fails only with `:backward`.
@@ -91,6 +85,20 @@ pub fn Schedule.renewals(self, from: Date, to: Date) -> List<Renewal> fails Sche
   }
 
   found
+}
+
+fn Schedule.cycle_around(self, date: Date) -> Cycle fails ScheduleError {
+  require date >= @first
+
+  latest = @latest_renewal(date)
+  next = @next_renewal(date)
+  Cycle {
+    number: latest.number,
+    begins: latest.date,
+    next_begins: next.date,
+    days_used: time.days_between(latest.date, date),
+    days: time.days_between(latest.date, next.date),
+  }
 }
 
 // Returns the last renewal that's on or before `date`.

@@ -70,3 +70,19 @@ pub const first_dates: List<Text> = [
 pub fn monthly(first: Str, rule: MonthEnd) -> Schedule {
   Schedule.new(date(first), Period { months: 1 }, rule)
 }
+
+// Adds up each cycle's part of a span. The renewals have to go on past `to`.
+pub fn walk_charge(renewals: [Renewal], from: Date, to: Date, price: Int) -> i128 {
+  var total = i128(0)
+  for at in 1..renewals.size {
+    begins = renewals[at - 1].date
+    length = time.days_between(begins, renewals[at].date)
+    left_out = max(time.days_between(begins, from), 0)
+    reached = min(time.days_between(begins, to), length)
+    if left_out < reached {
+      total += i128(price) * reached / length - i128(price) * left_out / length
+    }
+  }
+
+  total
+}

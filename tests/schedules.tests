@@ -68,6 +68,7 @@ test "each of a schedule's failures says what went wrong" {
   expect "{ScheduleError.not_forward}" == "a schedule's period has to go forward"
   expect "{ScheduleError.backward}" == "the span ends before it begins"
   expect "{ScheduleError.out_of_range}" == "the next renewal is after the year 9999"
+  expect "{ScheduleError.overflow}" == "the charge has too many cents"
 }
 
 test "the renewals in a span agree with the model" {
