@@ -15,8 +15,10 @@ part parts/comparing
 part parts/schedules
 part parts/charging
 part parts/terms
+part parts/schedule_terms
 part proofs/calendar
 part proofs/comparing
+part proofs/schedules
 
 import time { Date }
 

@@ -12,11 +12,17 @@ pub fn Schedule.charge(self, from: Date, to: Date, price: Int) -> Int fails Sche
   if to <= first_day { return 0 }
 
   // The cycle of `to` itself has none of the span's days, and may be out of range.
+  proof time.epoch_day_round_trip(first_day)
+  proof time.epoch_day_round_trip(to)
+  proof time.date_round_trip_from_day(time.epoch_day(to) - 1)
   last_day = to.plus_days(-1) else panic("`to` is after another date")
   opening = @cycle_around(first_day)
   closing = @cycle_around(last_day)
+  proof renewals_are_in_order(self, @following(closing.number), opening.number)
 
-  total = i128(price) * @count_cycles(opening.number, closing.number)
+  cycles = @count_cycles(opening.number, closing.number)
+  prove (price * cycles).abs() <= (1 << 63) * 3_652_425
+  total = i128(price) * cycles
     - share(price, opening.days_used, opening.days)
     + share(price, closing.days_used + 1, closing.days)
   Int.of(total) else fail :overflow
@@ -24,6 +30,9 @@ pub fn Schedule.charge(self, from: Date, to: Date, price: Int) -> Int fails Sche
 
 // Counts the cycles that have numbers from `low` up to, but not including, `high`.
 fn Schedule.count_cycles(self, low: Int, high: Int) -> Int {
+  require 0 <= low <= high
+  claim 0 <= result <= high - low
+
   if not @can_skip() { return high - low }
 
   var count = 0
@@ -38,4 +47,9 @@ fn Schedule.count_cycles(self, low: Int, high: Int) -> Int {
 fn Schedule.can_skip(self) -> Bool { @rule == :refuse and @period.months > 0 and @first.day > 28 }
 
 // The cost of a cycle's first `used` days. This is the only rounding in the package.
-fn share(price: Int, used: Int, days: Int) -> i128 { i128(price) * used / days }
+fn share(price: Int, used: Int, days: Int) -> i128 {
+  require 0 <= used <= days, days > 0
+  claim result.abs() <= price.abs()
+
+  i128(price) * used / days
+}

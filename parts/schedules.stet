@@ -33,6 +33,7 @@ pub type Schedule {
   pub readonly period: Period,
   pub readonly rule: MonthEnd,
 }
+  claim @period.seconds % 86_400 == 0 and @period.goes_forward()
 
 // One of a schedule's dates. Renewal 0 is the first date.
 pub data Renewal { number: Int, date: Date }
@@ -53,6 +54,16 @@ const last_date = Date { year: 9999, month: 12, day: 31 }
 // Makes a schedule. The period's seconds count as days, so 48 hours is two days. Under `:refuse`, a
 // renewal that's refused is skipped, and the others keep their numbers.
 pub fn Schedule.new(first: Date, period: Period, rule: MonthEnd) -> Schedule fails ScheduleError {
+  claim if period.seconds % 86_400 != 0 {
+    fails :part_of_a_day
+  } else if not period.goes_forward() {
+    fails :not_forward
+  } else {
+    succeeds and result.first == first and result.period == period and result.rule == rule
+  }
+
+  claim terminates
+
   if period.seconds % seconds_per_day != 0 { fail :part_of_a_day }
   days = period.whole_days()
   if period.months < 0 or days < 0 or period.months == 0 and days == 0 { fail :not_forward }
@@ -61,7 +72,27 @@ pub fn Schedule.new(first: Date, period: Period, rule: MonthEnd) -> Schedule fai
 
 // Returns the first renewal that's strictly after `date`. It fails only with `:out_of_range`.
 pub fn Schedule.next_renewal(self, date: Date) -> Renewal fails ScheduleError {
+  claim if @runs_out_after(time.epoch_day(date)) { fails :out_of_range } else { succeeds }
+  claim if succeeds { @has(result) and result.date > date }
+  claim if succeeds {
+    every number in 0..result.number {
+      if @renews(number) { @day_of(number) <= time.epoch_day(date) }
+    }
+  }
+
+  claim terminates
+
   for number in @estimate(date)..@estimate(last_date) + 2 {
+    invariant every earlier in 0..number {
+      if @renews(earlier) and is_in_range(@day_of(earlier)) {
+        @day_of(earlier) <= time.epoch_day(date)
+      }
+    }
+
+    prove every earlier in 0..number { @day_of(earlier) < @day_of(number) } by {
+      renewals_are_in_order(self, earlier, number)
+    }
+
     if @renewal(number) is some(renewal) and renewal.date > date { return renewal }
   }
 
@@ -71,16 +102,58 @@ pub fn Schedule.next_renewal(self, date: Date) -> Renewal fails ScheduleError {
 // Returns the cycle that `date` is in, or none if it's before the first date. It fails only with
 // `:out_of_range`, when the next renewal does.
 pub fn Schedule.cycle_of(self, date: Date) -> Cycle? fails ScheduleError {
+  claim if date < @first {
+    succeeds and result is none
+  } else if @runs_out_after(time.epoch_day(date)) {
+    fails :out_of_range
+  } else {
+    succeeds and result is some(cycle) and @has_cycle(cycle, date)
+  }
+
+  claim terminates
+
   if date < @first { return none }
   @cycle_around(date)
 }
 
 // Returns the renewals from `from` up to, but not including, `to`. It fails only with `:backward`.
 pub fn Schedule.renewals(self, from: Date, to: Date) -> List<Renewal> fails ScheduleError {
+  claim if to < from { fails :backward } else { succeeds }
+  claim if succeeds {
+    every renewal in result { @has(renewal) and from <= renewal.date < to }
+  }
+
+  claim if succeeds {
+    every number: Int {
+      if @renews_in(number, from, to) {
+        any renewal in result { renewal.number == number }
+      }
+    }
+  }
+
+  claim if succeeds {
+    every at in 1..result.size { result[at - 1].date < result[at].date }
+  }
+
+  claim terminates
+
   if to < from { fail :backward }
 
   var found = List<Renewal>()
   for number in @estimate(from)..@estimate(to) + 2 {
+    invariant every renewal in found { @has(renewal) and from <= renewal.date < to }
+    invariant every renewal in found { renewal.number < number }
+    invariant every at in 1..found.size { found[at - 1].date < found[at].date }
+    invariant every earlier: Int {
+      if earlier < number and @renews_in(earlier, from, to) {
+        any renewal in found { renewal.number == earlier }
+      }
+    }
+
+    prove every renewal in found { @day_of(renewal.number) < @day_of(number) } by {
+      renewals_are_in_order(self, renewal.number, number)
+    }
+
     if @renewal(number) is some(renewal) and from <= renewal.date < to { found.push(renewal) }
   }
 
@@ -89,9 +162,22 @@ pub fn Schedule.renewals(self, from: Date, to: Date) -> List<Renewal> fails Sche
 
 fn Schedule.cycle_around(self, date: Date) -> Cycle fails ScheduleError {
   require date >= @first
+  claim if @runs_out_after(time.epoch_day(date)) {
+    fails :out_of_range
+  } else {
+    succeeds and @has_cycle(result, date)
+  }
+
+  claim if succeeds {
+    0 <= result.number < 3_652_425 and 0 <= result.days_used < result.days < 3_652_425
+  }
 
   latest = @latest_renewal(date)
   next = @next_renewal(date)
+  proof starts_on_the_first_date(self)
+  proof renewals_are_in_order(self, 0, next.number)
+  proof renewals_are_in_order(self, next.number, latest.number)
+  prove next.number == @following(latest.number)
   Cycle {
     number: latest.number,
     begins: latest.date,
@@ -104,8 +190,18 @@ fn Schedule.cycle_around(self, date: Date) -> Cycle fails ScheduleError {
 // Returns the last renewal that's on or before `date`.
 fn Schedule.latest_renewal(self, date: Date) -> Renewal {
   require date >= @first
+  claim @has(result) and result.date <= date
+  claim every number: Int {
+    if number > result.number and @renews(number) { @day_of(number) > time.epoch_day(date) }
+  }
 
+  proof starts_on_the_first_date(self)
   for number in reverse 1..@estimate(date) + 2 {
+    invariant every later: Int {
+      if later >= number and @renews(later) { @day_of(later) > time.epoch_day(date) }
+    }
+
+    proof renewals_are_in_order(self, 0, number)
     if @renewal(number) is some(renewal) and renewal.date <= date { return renewal }
   }
 
@@ -114,6 +210,12 @@ fn Schedule.latest_renewal(self, date: Date) -> Renewal {
 
 // Returns the renewal with this number, or none if it's skipped or after the year 9999.
 fn Schedule.renewal(self, number: Int) -> Renewal? {
+  proved require number >= 0
+  claim (result is not none) == (@renews(number) and is_in_range(@day_of(number)))
+  claim if result is some(renewal) { renewal.number == number and @has(renewal) }
+
+  proof months_keep_direction(@first, @period.months * number, @rule)
+  proof renewal_is_near_average(self, number)
   months = try Int.of(i128(@period.months) * number)
   days = try Int.of(@period.whole_days() * number)
   date = Period { months, days }.add_to(@first, @rule) catch _ { return none }
@@ -124,10 +226,31 @@ fn Schedule.renewal(self, number: Int) -> Renewal? {
 // has to walk there. Renewals with lower numbers are before `date`, and those from two higher on
 // are after it.
 fn Schedule.estimate(self, date: Date) -> Int {
-  if date < @first { return 0 }
+  claim 0 <= result <= max(0, time.epoch_day(date) - time.epoch_day(@first))
+  claim every number in 0..result { @day_of(number) < time.epoch_day(date) }
+  claim every number: Int {
+    if number >= result + 2 { @day_of(number) > time.epoch_day(date) }
+  }
 
   average = i128(@period.months) * seconds_per_average_month + @period.fixed_seconds()
-  Int(i128(time.days_between(@first, date)) * seconds_per_day / average)
+  elapsed = i128(max(time.days_between(@first, date), 0)) * seconds_per_day
+  count = elapsed / average
+
+  proof renewal_is_near_average(self, count - 1)
+  proof renewal_is_near_average(self, count + 2)
+  prove average == @period.average_length()
+  prove average * count <= elapsed < average * count + average
+  prove every number in 0..count { @day_of(number) < time.epoch_day(date) } by {
+    renewals_are_in_order(self, number, count - 1)
+  }
+
+  prove every number: Int {
+    if number >= count + 2 { @day_of(number) > time.epoch_day(date) }
+  } by {
+    renewals_are_in_order(self, count + 2, number)
+  }
+
+  Int(count)
 }
 
 // The days, with the seconds counted as days. There may be too many for an Int.

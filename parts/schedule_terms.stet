@@ -1,0 +1,62 @@
+// The terms that the claims about schedules are written in. As with parts/terms.stet, none of this
+// is built, and the code shares none of it. Days are counted from 1970-01-01.
+
+part of periods
+
+// A period's days, with its seconds counted as days.
+pub spec fn Period.all_days(self) -> Int { @days + @seconds / 86_400 }
+
+pub spec fn Period.goes_forward(self) -> Bool {
+  @months >= 0 and @all_days() >= 0 and (@months > 0 or @all_days() > 0)
+}
+
+// The day on which `number` times the period ends, which may be after the year 9999. For a skipped
+// renewal, it's the day that `:spill` would give.
+pub spec fn Schedule.day_of(self, number: Int) -> Int {
+  opaque
+  day_after(@first, @period.months * number, @rule) + @period.all_days() * number
+}
+
+// Whether there's a renewal with this number that isn't skipped, in any year.
+pub spec fn Schedule.renews(self, number: Int) -> Bool {
+  opaque
+  number >= 0 and not is_refused(@first, @period.months * number, @rule)
+}
+
+pub spec fn Schedule.has(self, renewal: Renewal) -> Bool {
+  @renews(renewal.number) and @day_of(renewal.number) == time.epoch_day(renewal.date)
+}
+
+// Whether there's such a renewal, and it's from `from` up to, but not including, `to`.
+pub spec fn Schedule.renews_in(self, number: Int, from: Date, to: Date) -> Bool {
+  @renews(number) and time.epoch_day(from) <= @day_of(number) < time.epoch_day(to)
+}
+
+// The number of the next renewal that isn't skipped. The search gives up at the number of days in
+// the calendar, since every renewal from there on is after the year 9999.
+pub spec fn Schedule.following(self, number: Int) -> Int {
+  claim result > number and (@renews(result) or result >= 3_652_425)
+  claim every skipped in number + 1..result { not @renews(skipped) }
+  decreases max(3_652_425 - number, 0)
+
+  if @renews(number + 1) or number + 1 >= 3_652_425 { number + 1 } else { @following(number + 1) }
+}
+
+// Whether the next renewal after `day` is after the year 9999.
+pub spec fn Schedule.runs_out_after(self, day: Int) -> Bool {
+  every number: Int {
+    if @renews(number) and @day_of(number) > day { not is_in_range(@day_of(number)) }
+  }
+}
+
+// Whether `date` is in this cycle, and all that the cycle says is right.
+pub spec fn Schedule.has_cycle(self, cycle: Cycle, date: Date) -> Bool {
+  next = @following(cycle.number)
+  @renews(cycle.number)
+    and @renews(next)
+    and time.epoch_day(cycle.begins) == @day_of(cycle.number)
+    and time.epoch_day(cycle.next_begins) == @day_of(next)
+    and cycle.begins <= date < cycle.next_begins
+    and cycle.days_used == time.epoch_day(date) - @day_of(cycle.number)
+    and cycle.days == @day_of(next) - @day_of(cycle.number)
+}

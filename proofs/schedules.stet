@@ -1,0 +1,40 @@
+// Facts about the renewals that parts/schedule_terms.stet defines.
+
+part of periods
+
+proof fn starts_on_the_first_date(schedule: Schedule) {
+  claim schedule.renews(0) and schedule.day_of(0) == time.epoch_day(schedule.first)
+
+  months_keep_direction(schedule.first, 0, schedule.rule)
+}
+
+// Each renewal is at least a day after the one before it, even if one of them is skipped.
+proof fn renewals_are_in_order(schedule: Schedule, earlier: Int, later: Int) {
+  claim if earlier <= later {
+    schedule.day_of(later) - schedule.day_of(earlier) >= later - earlier
+  }
+
+  if earlier < later {
+    months = schedule.period.months
+    days = schedule.period.all_days()
+    start = month_number(schedule.first)
+    months_are_in_order(start + months * earlier, start + months * later)
+    prove months * later - months * earlier >= if months > 0 { later - earlier } else { 0 }
+    prove days * later - days * earlier >= if days > 0 { later - earlier } else { 0 }
+  }
+}
+
+// A renewal is within 8 days of where it would be if all months were the same length, and just
+// there if the period has no months.
+proof fn renewal_is_near_average(schedule: Schedule, number: Int) {
+  spec seconds = (schedule.day_of(number) - time.epoch_day(schedule.first)) * 86_400
+  claim (seconds - schedule.period.average_length() * number).abs()
+    <= if schedule.period.months == 0 { 0 } else { 8 * 86_400 }
+
+  months = schedule.period.months * number
+  days = schedule.period.all_days() * number
+  prove schedule.period.average_length() * number == months * 2_629_746 + days * 86_400
+  agrees_with_std(schedule.first)
+  month_starts_near_average(month_number(schedule.first))
+  month_starts_near_average(month_number(schedule.first) + months)
+}
