@@ -19,6 +19,7 @@ part parts/schedule_terms
 part proofs/calendar
 part proofs/comparing
 part proofs/schedules
+part proofs/charging
 
 import time { Date }
 

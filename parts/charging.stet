@@ -7,8 +7,25 @@ part of periods
 // price × d ÷ L, rounded toward zero, and later days cost the difference between two such amounts.
 // Days before the first date are free.
 pub fn Schedule.charge(self, from: Date, to: Date, price: Int) -> Int fails ScheduleError {
+  spec exact = @exact_charge(from, to, price)
+  claim if to < from {
+    fails :backward
+  } else if @runs_out_in(from, to) {
+    fails :out_of_range
+  } else if not fits_in_int(exact) {
+    fails :overflow
+  } else {
+    succeeds and result == exact
+  }
+
+  claim terminates
+
   if to < from { fail :backward }
   first_day = if from < @first { @first } else { from }
+  proof cost_is_a_difference(self, 3_652_425, time.epoch_day(from), time.epoch_day(to), price)
+  proof nothing_accrues_early(self, 3_652_425, time.epoch_day(from), price)
+  proof nothing_accrues_early(self, 3_652_425, time.epoch_day(first_day), price)
+  proof nothing_accrues_early(self, 3_652_425, time.epoch_day(to), price)
   if to <= first_day { return 0 }
 
   // The cycle of `to` itself has none of the span's days, and may be out of range.
@@ -16,6 +33,7 @@ pub fn Schedule.charge(self, from: Date, to: Date, price: Int) -> Int fails Sche
   proof time.epoch_day_round_trip(to)
   proof time.date_round_trip_from_day(time.epoch_day(to) - 1)
   last_day = to.plus_days(-1) else panic("`to` is after another date")
+  prove @runs_out_in(from, to) == @runs_out_after(time.epoch_day(last_day))
   opening = @cycle_around(first_day)
   closing = @cycle_around(last_day)
   proof renewals_are_in_order(self, @following(closing.number), opening.number)
@@ -25,18 +43,34 @@ pub fn Schedule.charge(self, from: Date, to: Date, price: Int) -> Int fails Sche
   total = i128(price) * cycles
     - share(price, opening.days_used, opening.days)
     + share(price, closing.days_used + 1, closing.days)
+  proof accrued_by(self, opening, first_day, opening.days_used, price)
+  proof accrued_by(self, closing, last_day, closing.days_used + 1, price)
+  prove price * cycles
+    == price * @cycles_below(closing.number) - price * @cycles_below(opening.number)
+  prove total == exact
   Int.of(total) else fail :overflow
 }
 
 // Counts the cycles that have numbers from `low` up to, but not including, `high`.
 fn Schedule.count_cycles(self, low: Int, high: Int) -> Int {
   require 0 <= low <= high
+  proved require is_in_range(@day_of(high))
   claim 0 <= result <= high - low
+  claim result == @cycles_below(high) - @cycles_below(low)
 
-  if not @can_skip() { return high - low }
+  if not @can_skip() {
+    proof all_cycles_count(self, low)
+    proof all_cycles_count(self, high)
+    return high - low
+  }
 
   var count = 0
   for number in low..high {
+    invariant count == @cycles_below(number) - @cycles_below(low)
+
+    proof starts_on_the_first_date(self)
+    proof renewals_are_in_order(self, 0, number)
+    proof renewals_are_in_order(self, number, high)
     if @renewal(number) is not none { count += 1 }
   }
 
@@ -49,7 +83,7 @@ fn Schedule.can_skip(self) -> Bool { @rule == :refuse and @period.months > 0 and
 // The cost of a cycle's first `used` days. This is the only rounding in the package.
 fn share(price: Int, used: Int, days: Int) -> i128 {
   require 0 <= used <= days, days > 0
-  claim result.abs() <= price.abs()
+  claim result == price * used / days and result.abs() <= price.abs()
 
   i128(price) * used / days
 }

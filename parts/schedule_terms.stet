@@ -60,3 +60,38 @@ pub spec fn Schedule.has_cycle(self, cycle: Cycle, date: Date) -> Bool {
     and cycle.days_used == time.epoch_day(date) - @day_of(cycle.number)
     and cycle.days == @day_of(next) - @day_of(cycle.number)
 }
+
+// What a cycle's days before `day` cost. A skipped renewal has no cycle, and so costs nothing.
+pub spec fn Schedule.cost_before(self, number: Int, day: Int, price: Int) -> Int {
+  opaque
+  used = day - @day_of(number)
+  days = @day_of(@following(number)) - @day_of(number)
+  if not @renews(number) or used <= 0 {
+    0
+  } else if used >= days {
+    price
+  } else {
+    price * used / days
+  }
+}
+
+// The sum of a span's part of each cycle that has a number below `count`.
+pub spec fn Schedule.cost_in_cycles(self, count: Int, from: Int, to: Int, price: Int) -> Int {
+  if count <= 0 { return 0 }
+  last = count - 1
+  @cost_in_cycles(last, from, to, price)
+    + @cost_before(last, to, price)
+    - @cost_before(last, from, price)
+}
+
+// The sum over all the cycles. The calendar has no more of them than it has days.
+pub spec fn Schedule.exact_charge(self, from: Date, to: Date, price: Int) -> Int {
+  @cost_in_cycles(3_652_425, time.epoch_day(from), time.epoch_day(to), price)
+}
+
+// Whether one of a span's days is in a cycle that ends after the year 9999.
+pub spec fn Schedule.runs_out_in(self, from: Date, to: Date) -> Bool {
+  any day in max(time.epoch_day(from), time.epoch_day(@first))..time.epoch_day(to) {
+    @runs_out_after(day)
+  }
+}
