@@ -1,6 +1,6 @@
 // Laws about several calls. This file is only here for its proofs, and callers can't import it.
 import time { Date }
-import ./periods { MonthEnd, Period }
+import ./periods { MonthEnd, Period, Renewal, Schedule }
 
 // Adding the period found between two dates to the first succeeds, and gives the second.
 pub proof fn between_leads_to_the_end(start: Date, end: Date, rule: MonthEnd) {
@@ -221,5 +221,122 @@ pub proof fn moments_follow_their_dates(period: Period, start: Moment, rule: Mon
       and Period { ..period, seconds: 0 }.add_to(time.date(start), rule) returns day {
     end.micros() - day.start_of_day().micros()
       == start.micros() - time.date(start).start_of_day().micros() + period.seconds * 1_000_000
+  }
+}
+
+// The laws below are about schedules. Their claims use nothing from parts/schedule_terms.stet.
+
+// A span's renewals are just the dates in it that a caller gets by adding multiples of the period.
+pub proof fn renewals_are_the_multiples(
+  schedule: Schedule,
+  from: Date,
+  to: Date,
+  renewal: Renewal,
+) {
+  claim if schedule.renewals(from, to) returns listed
+      and schedule.period.times(renewal.number) returns multiple {
+    listed.has(renewal)
+      == (renewal.number >= 0
+        and from <= renewal.date < to
+        and multiple.add_to(schedule.first, schedule.rule) returns end
+        and end == renewal.date)
+  }
+
+  if renewal.number >= 0 and schedule.period.times(renewal.number) returns multiple {
+    periods.adding_gives_the_renewal(schedule, renewal.number, multiple)
+  }
+
+  has_its_own_day(renewal.date)
+}
+
+// The next renewal is such a date too, and so is the one that begins a cycle.
+pub proof fn the_next_renewal_is_a_multiple(schedule: Schedule, date: Date) {
+  claim if schedule.next_renewal(date) returns next
+      and schedule.period.times(next.number) returns multiple {
+    next.number >= 0 and multiple.add_to(schedule.first, schedule.rule) == next.date
+  }
+
+  if schedule.next_renewal(date) returns next
+      and schedule.period.times(next.number) returns multiple {
+    periods.adding_gives_the_renewal(schedule, next.number, multiple)
+    has_its_own_day(next.date)
+  }
+}
+
+pub proof fn a_cycle_begins_on_a_multiple(schedule: Schedule, date: Date) {
+  claim if schedule.cycle_of(date) returns some(cycle)
+      and schedule.period.times(cycle.number) returns multiple {
+    cycle.number >= 0 and multiple.add_to(schedule.first, schedule.rule) == cycle.begins
+  }
+
+  if schedule.cycle_of(date) returns some(cycle)
+      and schedule.period.times(cycle.number) returns multiple {
+    periods.adding_gives_the_renewal(schedule, cycle.number, multiple)
+    has_its_own_day(cycle.begins)
+  }
+}
+
+// If a caller can reach a later date by adding a multiple, the next renewal is found, and is no
+// later.
+pub proof fn no_renewal_is_missed(schedule: Schedule, date: Date, number: Int) {
+  require number >= 0
+
+  claim if schedule.period.times(number) returns multiple
+      and multiple.add_to(schedule.first, schedule.rule) returns end
+      and end > date {
+    schedule.next_renewal(date) returns next and date < next.date <= end
+  }
+
+  if schedule.period.times(number) returns multiple {
+    periods.adding_gives_the_renewal(schedule, number, multiple)
+  }
+
+  if schedule.next_renewal(date) returns next {
+    periods.renewals_are_in_order(schedule, next.number, number)
+  }
+}
+
+// Every date from the first on is in a cycle that isn't empty, and ends at the next renewal.
+pub proof fn every_date_has_a_cycle(schedule: Schedule, date: Date) {
+  require date >= schedule.first
+
+  claim if schedule.next_renewal(date) returns next {
+    schedule.cycle_of(date) returns some(cycle)
+      and cycle.begins <= date < cycle.next_begins
+      and cycle.next_begins == next.date
+      and cycle.days_used == time.days_between(cycle.begins, date)
+      and cycle.days == time.days_between(cycle.begins, cycle.next_begins)
+      and 0 <= cycle.days_used < cycle.days
+  } else {
+    schedule.cycle_of(date) fails :out_of_range
+  }
+
+  if schedule.next_renewal(date) returns next and schedule.cycle_of(date) returns some(cycle) {
+    periods.renewals_are_in_order(schedule, next.number, schedule.following(cycle.number))
+    periods.renewals_are_in_order(schedule, next.number, cycle.number)
+    has_its_own_day(next.date)
+  }
+}
+
+// No date is in two cycles, since every day of a cycle is found to be in that one.
+pub proof fn cycles_never_overlap(schedule: Schedule, date: Date, other: Date) {
+  claim if schedule.cycle_of(date) returns some(cycle)
+      and cycle.begins <= other < cycle.next_begins {
+    schedule.cycle_of(other) returns some(same)
+      and same.number == cycle.number
+      and same.begins == cycle.begins
+      and same.next_begins == cycle.next_begins
+  }
+
+  periods.starts_on_the_first_date(schedule)
+  if schedule.cycle_of(date) returns some(cycle) {
+    periods.renewals_are_in_order(schedule, 0, cycle.number)
+    periods.renewals_are_in_order(schedule, 0, schedule.following(cycle.number))
+    has_its_own_day(cycle.begins)
+    has_its_own_day(cycle.next_begins)
+    if schedule.cycle_of(other) returns some(same) {
+      periods.renewals_are_in_order(schedule, schedule.following(cycle.number), same.number)
+      periods.renewals_are_in_order(schedule, schedule.following(same.number), cycle.number)
+    }
   }
 }

@@ -2,14 +2,14 @@
 
 part of periods
 
-proof fn starts_on_the_first_date(schedule: Schedule) {
+pub proof fn starts_on_the_first_date(schedule: Schedule) {
   claim schedule.renews(0) and schedule.day_of(0) == time.epoch_day(schedule.first)
 
   months_keep_direction(schedule.first, 0, schedule.rule)
 }
 
 // Each renewal is at least a day after the one before it, even if one of them is skipped.
-proof fn renewals_are_in_order(schedule: Schedule, earlier: Int, later: Int) {
+pub proof fn renewals_are_in_order(schedule: Schedule, earlier: Int, later: Int) {
   claim if earlier <= later {
     schedule.day_of(later) - schedule.day_of(earlier) >= later - earlier
   }
@@ -37,4 +37,21 @@ proof fn renewal_is_near_average(schedule: Schedule, number: Int) {
   agrees_with_std(schedule.first)
   month_starts_near_average(month_number(schedule.first))
   month_starts_near_average(month_number(schedule.first) + months)
+}
+
+// The terms agree with what a caller gets by multiplying the period and adding it.
+pub proof fn adding_gives_the_renewal(schedule: Schedule, number: Int, multiple: Period) {
+  require number >= 0,
+    multiple.has_counts(
+      schedule.period.months * number,
+      schedule.period.days * number,
+      schedule.period.seconds * number,
+    )
+
+  claim multiple.seconds % 86_400 == 0
+  claim schedule.renews(number) == not is_refused(schedule.first, multiple.months, schedule.rule)
+  claim schedule.day_of(number)
+    == day_after(schedule.first, multiple.months, schedule.rule) + multiple.all_days()
+
+  prove multiple.seconds == schedule.period.seconds / 86_400 * number * 86_400
 }
