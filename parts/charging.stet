@@ -18,6 +18,7 @@ pub fn Schedule.charge(self, from: Date, to: Date, price: Int) -> Int fails Sche
     succeeds and result == exact
   }
 
+  claim never panics
   claim terminates
 
   if to < from { fail :backward }

@@ -86,11 +86,13 @@ pub spec fn Schedule.cost_in_cycles(self, count: Int, from: Int, to: Int, price:
 
 // The sum over all the cycles. The calendar has no more of them than it has days.
 pub spec fn Schedule.exact_charge(self, from: Date, to: Date, price: Int) -> Int {
+  opaque
   @cost_in_cycles(3_652_425, time.epoch_day(from), time.epoch_day(to), price)
 }
 
 // Whether one of a span's days is in a cycle that ends after the year 9999.
 pub spec fn Schedule.runs_out_in(self, from: Date, to: Date) -> Bool {
+  opaque
   any day in max(time.epoch_day(from), time.epoch_day(@first))..time.epoch_day(to) {
     @runs_out_after(day)
   }

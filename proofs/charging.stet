@@ -92,3 +92,92 @@ proof fn all_cycles_count(schedule: Schedule, count: Int) {
     prove schedule.renews(count - 1)
   }
 }
+
+// Each cycle's part of a span adds up across a cut, so the sum does too.
+pub proof fn exact_charges_add_up(schedule: Schedule, from: Date, cut: Date, to: Date, price: Int) {
+  claim schedule.exact_charge(from, to, price)
+    == schedule.exact_charge(from, cut, price) + schedule.exact_charge(cut, to, price)
+
+  cost_is_a_difference(schedule, 3_652_425, time.epoch_day(from), time.epoch_day(to), price)
+  cost_is_a_difference(schedule, 3_652_425, time.epoch_day(from), time.epoch_day(cut), price)
+  cost_is_a_difference(schedule, 3_652_425, time.epoch_day(cut), time.epoch_day(to), price)
+}
+
+pub proof fn a_part_runs_out(schedule: Schedule, from: Date, cut: Date, to: Date) {
+  require from <= cut <= to
+
+  claim schedule.runs_out_in(from, to)
+    == (schedule.runs_out_in(from, cut) or schedule.runs_out_in(cut, to))
+}
+
+pub proof fn exact_charge_follows_the_price(schedule: Schedule, from: Date, to: Date, price: Int) {
+  require from <= to
+
+  spec cost = schedule.exact_charge(from, to, price)
+  claim (price > 0 or cost <= 0) and (price < 0 or cost >= 0)
+
+  costs_follow_the_price(schedule, 3_652_425, time.epoch_day(from), time.epoch_day(to), price)
+}
+
+// No cycle's part of a span has the opposite sign to the price, so the sum hasn't either.
+proof fn costs_follow_the_price(schedule: Schedule, count: Int, from: Int, to: Int, price: Int) {
+  require from <= to
+
+  spec cost = schedule.cost_in_cycles(count, from, to, price)
+  claim (price > 0 or cost <= 0) and (price < 0 or cost >= 0)
+
+  decreases max(count, 0)
+
+  if count > 0 {
+    last = count - 1
+    costs_follow_the_price(schedule, last, from, to, price)
+
+    begins = schedule.day_of(last)
+    days = schedule.day_of(schedule.following(last)) - begins
+    renewals_are_in_order(schedule, last, schedule.following(last))
+    shares_follow_the_price(price, 0, from - begins, days)
+    shares_follow_the_price(price, 0, to - begins, days)
+    shares_follow_the_price(price, from - begins, to - begins, days)
+    shares_follow_the_price(price, from - begins, days, days)
+    part = schedule.cost_before(last, to, price) - schedule.cost_before(last, from, price)
+    prove (price > 0 or part <= 0) and (price < 0 or part >= 0)
+  }
+}
+
+proof fn shares_follow_the_price(price: Int, fewer: Int, more: Int, days: Int) {
+  require days > 0
+
+  spec part = price * more / days - price * fewer / days
+  claim if fewer <= more { (price > 0 or part <= 0) and (price < 0 or part >= 0) }
+}
+
+// What a cycle's first days cost, and that they're all in range.
+pub proof fn cost_within_a_cycle(
+  schedule: Schedule,
+  cycle: Cycle,
+  date: Date,
+  to: Date,
+  price: Int,
+) {
+  require schedule.has_cycle(cycle, date), cycle.begins <= to <= cycle.next_begins
+
+  spec used = time.epoch_day(to) - time.epoch_day(cycle.begins)
+  spec exact = schedule.exact_charge(cycle.begins, to, price)
+  claim exact == price * used / cycle.days and min(price, 0) <= exact <= max(price, 0)
+  claim not schedule.runs_out_in(cycle.begins, to)
+
+  starts_on_the_first_date(schedule)
+  next = schedule.following(cycle.number)
+  renewals_are_in_order(schedule, 0, next)
+  time.epoch_day_round_trip(cycle.next_begins)
+  prove next < 3_652_425 and is_in_range(schedule.day_of(next))
+  prove every day in time.epoch_day(cycle.begins)..time.epoch_day(to) {
+    not schedule.runs_out_after(day)
+  }
+
+  cost_is_a_difference(schedule, 3_652_425, time.epoch_day(cycle.begins), time.epoch_day(to), price)
+  accrued_by(schedule, cycle, date, 0, price)
+  accrued_by(schedule, cycle, date, used, price)
+  shares_follow_the_price(price, 0, used, cycle.days)
+  shares_follow_the_price(price, used, cycle.days, cycle.days)
+}
