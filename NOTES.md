@@ -20,12 +20,5 @@ None.
 - When a call on a period has several reasons to fail, they come in this order: a given moment that's out of range, part of a day or of a second, a refused day, an end that's out of range.
 - Only the end has to be in the years 0 to 9999. The months may pass outside them if the days come back.
 - Past 9,600 years, a comparison's examples needn't be dates that the periods can be added to, even if there are such dates. For 9,601 years back plus a month, against the same plus 30 days, the examples are in 2000, and only `compare_from` shows their outcomes.
-- A schedule's period has whole days, counting its seconds. Its months and its days are then not negative, and not both zero. No period is too long.
-- Renewal n is n times the period from the first date. Under `:refuse`, a refused renewal is skipped, and the others keep their numbers.
-- A cycle runs from a renewal up to the next that isn't skipped, and has the first one's number. Before the first date there's no cycle, and the next renewal is renewal 0.
-- A span has its first date but not its second, and may be empty.
-- The first d days of a cycle of L days cost price × d ÷ L, rounded toward zero, and later days cost the difference between two such amounts. Days before the first date are free, and a negative price is a credit.
-- A question to a schedule fails for a backward span first, then for a cycle that ends after the year 9999, and then for a charge that doesn't fit in an Int. A list of renewals fails only for a backward span.
-- The next renewal, a date's cycle, and a list or a charge for a short span are about as quick 7,000 years after the first date as in its first year.
 - A schedule has its renewals even where `times` would overflow, as it can if a period's huge days and seconds nearly cancel out.
 - No span has the day 9999-12-31, so a renewal on that day is never listed. It can still be the next renewal, and end a cycle.

@@ -1,5 +1,5 @@
 # periods
-A Stet package for lengths of time in months, days and seconds, with explicit month-end rules and a comparison that admits when the order depends on the starting date.
+A Stet package for lengths of time in months, days and seconds, with explicit month-end rules and a comparison that admits when the order depends on the starting date. It also has billing schedules, which find renewals and cycles, and charge for part of a cycle.
 
 Add it to your program with `stet add PATH/TO/THIS/FOLDER calendar/periods`.
 
@@ -63,8 +63,51 @@ An example is one date with that outcome, and not the date on which the lengths 
 
 The answer is exact. Periods with the same months, or whose average lengths are more than 8 days apart, are compared at once. Others take a search of the calendar's 400-year cycle, which is about a millisecond at most.
 
+## Schedules
+A `Schedule` has a first date, a period and a month-end rule. Here a customer cancels partway through a cycle, and is refunded the rest of it.
+
+```stet
+import calendar/periods { Period, Schedule }
+import time { Date }
+
+fn main() {
+  first = Date { year: 2027, month: 1, day: 31 }
+  plan = Schedule.new(first, Period { months: 1 }, :clamp)
+  price = 1000  // In cents, paid as each cycle begins.
+
+  // This is the first day that the customer doesn't pay for.
+  canceled = Date { year: 2027, month: 3, day: 10 }
+  cycle = plan.cycle_of(canceled) else return  // Before the first date, nothing has been paid.
+  Console.print("{cycle.begins} to {cycle.next_begins}")  // 2027-02-28 to 2027-03-31
+  Console.print("used {cycle.days_used} of {cycle.days} days")  // used 10 of 31 days
+
+  kept = plan.charge(cycle.begins, canceled, price)
+  refund = plan.charge(canceled, cycle.next_begins, price)
+  Console.print("keep {kept}, refund {refund}")  // keep 322, refund 678
+}
+```
+
+| Call | What it does | It can fail with, in this order |
+|-|-|-|
+| `Schedule.new(first, period, rule)` | Makes a schedule, whose `first`, `period` and `rule` can be read back | `:part_of_a_day`, `:not_forward` |
+| `s.next_renewal(date)` | Finds the `number` and `date` of the first renewal strictly after a date | `:out_of_range` |
+| `s.cycle_of(date)` | Finds the cycle that a date is in: its `number`, `begins`, `next_begins`, `days_used` before that date, and `days` in all | `:out_of_range` |
+| `s.renewals(from, to)` | Lists the renewals in a span, in order | `:backward` |
+| `s.charge(from, to, price)` | Finds the cents owed for a span, given the price of one cycle | `:backward`, `:out_of_range`, `:overflow` |
+
+These failures are the cases of `ScheduleError`. If one `catch` covers a period's calls too, name the type, as in `catch ScheduleError.out_of_range`. Schedules are for dates, and not moments.
+
+- **The period's** seconds count as days, so 48 hours is two days. Its months and its days then can't be negative, or both zero. No period is too long.
+- **Renewal** 0 is the first date, and renewal n is where n times the period ends from there, so February never shortens the later ones. Under `:refuse`, a refused renewal is skipped, and the others keep their numbers.
+- **A cycle** runs from one renewal up to, but not including, the next that isn't skipped. It has the number of the renewal that begins it. Before the first date, `cycle_of` returns none, and the next renewal is renewal 0.
+- **A span** has the days from `from` up to, but not including, `to`. It may be empty, but it's `:backward` if `to` is before `from`.
+- **A charge** is the sum over the cycles that the span has days in. The first d days of a cycle of L days cost price × d ÷ L, rounded toward zero. **This is the only rounding in the package.** Later days cost the difference between two such amounts, so no cent is lost. Days before the first date are free, and a negative price is a credit.
+- **Limits.** `next_renewal` and `cycle_of` are `:out_of_range` when the next renewal is after the year 9999. So is a charge, if any of its days is in a cycle that ends at such a renewal. It's an `:overflow` only if the charge itself doesn't fit in an Int.
+
+A next renewal, a cycle, and a list or a charge for a short span are as quick 7,000 years after the first date as in its first year. A charge for a long span is too, unless `:refuse` may skip renewals. Then it counts them, which takes a few milliseconds for the whole calendar.
+
 ## What's proved
-These hold for every period, date and month-end rule.
+These hold for every period, date, month-end rule and price.
 - Adding the period found between two dates to the first succeeds, and gives the second. So does adding the one between two moments, which is found whenever they're in range and whole seconds apart, as they are after `round_down(1s)`.
 - The period between two dates or two moments has as many months as fit, and its counts all point from the start toward the end. Between moments, its seconds are less than a day.
 - Simplifying leaves the months alone, and doesn't change the date or the moment at which a period ends.
@@ -74,13 +117,20 @@ These hold for every period, date and month-end rule.
 - Adding months keeps the day of the month if the month that's reached has it, except that `:keep_end` goes from a last day to a last day. In a month that's too short, `:clamp` and `:keep_end` stop at its last day, `:first_of_next` goes to the next first, `:spill` carries the extra days over, and `:refuse` fails. From one start, more months always end later.
 - The days are added after the months, and the seconds last. A moment's months and days keep its time of day. Adding fails just when the day is refused, the start or the end is out of range, or a date would lose part of a day.
 - Arithmetic is exact, and fails just when a count of the answer doesn't fit in an Int.
+- Making a schedule fails just when its period has part of a day or doesn't go forward.
+- A span's renewals are just the dates in it that you get by adding multiples of the period to the first date, with their numbers and in order. The next renewal is the first such date after the given one, and fails just when there's none by the end of 9999.
+- Every date from the first date on is in exactly one cycle, unless its next renewal is out of range. That cycle isn't empty, begins on the renewal that has its number and ends at the next, and its days are counted correctly. An earlier date has no cycle.
+- A charge is the sum described above, and fails just when the span is backward, a day's cycle is out of range or the sum doesn't fit, in that order.
+- A whole cycle costs exactly its price. Wherever a span that has a charge is cut in two, both parts have one, and they add up to it.
+- A charge never has the opposite sign to its price. The rest of a cycle can always be refunded, and that's never more than the price.
 - No call panics, and every call above returns. However long the periods are, the search for a period tries at most four counts of months, and a comparison's search tries at most 24,000 starts, and stops once it has seen both a shorter and a longer outcome. A comparison doesn't search at all if the months are the same or the average lengths are more than 8 days apart.
 
 Where the proofs stop:
 - They rely on the claims of std's `time`, and take it that memory doesn't run out.
 - If the months lead outside the years 0 to 9999, there's no Date to describe them by. What's proved there is that they follow parts/terms.stet, which carries the same calendar and rules on without end.
-- The limits on the two searches count their loops' passes, and not the work in a pass or outside the loop. The time of a comparison was only measured.
+- Where `times` overflows, there's no multiple to compare a renewal with. What's proved there is that it follows parts/schedule_terms.stet, which multiplies without a limit.
+- The limits on the two searches count their loops' passes, and not the work in a pass or outside the loop. The time of a comparison and that of a schedule's longest charge were only measured.
 
-Only tested: the messages of the failures, which dates a comparison picks as its examples, that its outcomes are the same under every rule, the example above and the demo. No rule is left to a check at run time.
+Only tested: the messages of the failures, which dates a comparison picks as its examples, that its outcomes are the same under every rule, that a schedule is as quick 7,000 years on, the examples above and the demo. No rule is left to a check at run time.
 
-The laws about several calls are in proved.stet. The tests also compare adding, finding a period and comparing with a model that walks the calendar.
+The laws about several calls are in proved.stet. The tests also compare adding, finding a period, comparing and schedules with a model that walks the calendar.

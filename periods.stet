@@ -1,4 +1,4 @@
-// Lengths of time in months, days and seconds.
+// Lengths of time in months, days and seconds, and billing schedules that repeat them.
 //
 // A period keeps its three counts apart, because a month has no fixed length.
 

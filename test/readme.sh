@@ -1,7 +1,7 @@
 #!/bin/sh
-# Adds the package to a new program as README.md says to, and runs README.md's example there. It has
-# to print what the comments at the ends of its lines say. README.md says that every call returns,
-# so adding the package mustn't warn that one may not.
+# Adds the package to a new program as README.md says to, and runs README.md's examples there. Each
+# has to print what the comments at the ends of its lines say. README.md says that every call
+# returns, so adding the package mustn't warn that one may not.
 set -eu
 package=$PWD
 program=$(mktemp -d)
@@ -12,9 +12,14 @@ stet new . tool empty
 stet add "$package" calendar/periods > added.txt 2>&1 || { cat added.txt; exit 1; }
 if grep 'may not terminate' added.txt; then exit 1; fi
 
-sed -n '/^```stet$/,/^```$/p' "$package/README.md" | sed '/^```/d' > src/main.stet
-sed -n 's|^ *Console.print(.*)  // ||p' src/main.stet > expected.txt
-test -s expected.txt
+awk '/^```/ { inside = /^```stet$/; count += inside; next }
+  inside { print > ("example" count ".txt") }' "$package/README.md"
 
-stet run > printed.txt
-diff expected.txt printed.txt
+for example in example*.txt; do
+  cp "$example" src/main.stet
+  sed -n 's|^ *Console.print(.*)  // ||p' src/main.stet > expected.txt
+  test -s expected.txt
+
+  stet run > printed.txt
+  diff expected.txt printed.txt
+done
