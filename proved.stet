@@ -310,12 +310,6 @@ pub proof fn every_date_has_a_cycle(schedule: Schedule, date: Date) {
   } else {
     schedule.cycle_of(date) fails :out_of_range
   }
-
-  if schedule.next_renewal(date) returns next and schedule.cycle_of(date) returns some(cycle) {
-    periods.renewals_are_in_order(schedule, next.number, schedule.following(cycle.number))
-    periods.renewals_are_in_order(schedule, next.number, cycle.number)
-    has_its_own_day(next.date)
-  }
 }
 
 // No date is in two cycles, since every day of a cycle is found to be in that one.
@@ -331,8 +325,6 @@ pub proof fn cycles_never_overlap(schedule: Schedule, date: Date, other: Date) {
   periods.starts_on_the_first_date(schedule)
   if schedule.cycle_of(date) returns some(cycle) {
     periods.renewals_are_in_order(schedule, 0, cycle.number)
-    periods.renewals_are_in_order(schedule, 0, schedule.following(cycle.number))
-    has_its_own_day(cycle.begins)
     has_its_own_day(cycle.next_begins)
     if schedule.cycle_of(other) returns some(same) {
       periods.renewals_are_in_order(schedule, schedule.following(cycle.number), same.number)
@@ -351,7 +343,6 @@ pub proof fn a_cycle_costs_its_price(schedule: Schedule, date: Date, price: Int)
   if schedule.cycle_of(date) returns some(cycle) {
     periods.cost_within_a_cycle(schedule, cycle, date, cycle.next_begins, price)
     periods.cost_within_a_cycle(schedule, cycle, date, date, price)
-    prove price * cycle.days / cycle.days == price
     prove schedule.exact_charge(cycle.begins, cycle.next_begins, price) == price
     prove schedule.exact_charge(cycle.begins, date, price) == price * cycle.days_used / cycle.days
   }
@@ -372,9 +363,7 @@ pub proof fn a_cut_loses_no_cent(schedule: Schedule, from: Date, cut: Date, to: 
     schedule.charge(from, to, price) == before + after
   }
 
-  periods.a_part_runs_out(schedule, from, cut, to)
   periods.exact_charges_add_up(schedule, from, cut, to, price)
-  periods.exact_charge_follows_the_price(schedule, from, cut, price)
   periods.exact_charge_follows_the_price(schedule, cut, to, price)
 }
 
@@ -403,7 +392,5 @@ pub proof fn a_refund_is_within_the_price(schedule: Schedule, canceled: Date, pr
     periods.cost_within_a_cycle(schedule, cycle, canceled, canceled, price)
     periods.a_part_runs_out(schedule, cycle.begins, canceled, cycle.next_begins)
     periods.exact_charges_add_up(schedule, cycle.begins, canceled, cycle.next_begins, price)
-    periods.exact_charge_follows_the_price(schedule, canceled, cycle.next_begins, price)
-    prove 0 <= schedule.exact_charge(canceled, cycle.next_begins, price) <= price
   }
 }

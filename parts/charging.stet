@@ -34,6 +34,8 @@ pub fn Schedule.charge(self, from: Date, to: Date, price: Int) -> Int fails Sche
   proof time.epoch_day_round_trip(to)
   proof time.date_round_trip_from_day(time.epoch_day(to) - 1)
   last_day = to.plus_days(-1) else panic("`to` is after another date")
+
+  // If any of the span's days is in a cycle that's out of range, then its last day is.
   prove @runs_out_in(from, to) == @runs_out_after(time.epoch_day(last_day))
   opening = @cycle_around(first_day)
   closing = @cycle_around(last_day)
@@ -46,8 +48,8 @@ pub fn Schedule.charge(self, from: Date, to: Date, price: Int) -> Int fails Sche
     + share(price, closing.days_used + 1, closing.days)
   proof accrued_by(self, opening, first_day, opening.days_used, price)
   proof accrued_by(self, closing, last_day, closing.days_used + 1, price)
-  prove price * cycles
-    == price * @cycles_below(closing.number) - price * @cycles_below(opening.number)
+
+  // Both sides are what has accrued by `to`, less what had accrued by `from`.
   prove total == exact
   Int.of(total) else fail :overflow
 }
@@ -61,7 +63,6 @@ fn Schedule.count_cycles(self, low: Int, high: Int) -> Int {
 
   if not @can_skip() {
     proof all_cycles_count(self, low)
-    proof all_cycles_count(self, high)
     return high - low
   }
 
@@ -69,7 +70,6 @@ fn Schedule.count_cycles(self, low: Int, high: Int) -> Int {
   for number in low..high {
     invariant count == @cycles_below(number) - @cycles_below(low)
 
-    proof starts_on_the_first_date(self)
     proof renewals_are_in_order(self, 0, number)
     proof renewals_are_in_order(self, number, high)
     if @renewal(number) is not none { count += 1 }

@@ -141,9 +141,7 @@ pub fn Schedule.renewals(self, from: Date, to: Date) -> List<Renewal> fails Sche
 
   var found = List<Renewal>()
   for number in @estimate(from)..@estimate(to) + 2 {
-    invariant every renewal in found { @has(renewal) and from <= renewal.date < to }
     invariant every renewal in found { renewal.number < number }
-    invariant every at in 1..found.size { found[at - 1].date < found[at].date }
     invariant every earlier: Int {
       if earlier < number and @renews_in(earlier, from, to) {
         any renewal in found { renewal.number == earlier }
@@ -214,8 +212,6 @@ fn Schedule.renewal(self, number: Int) -> Renewal? {
   claim (result is not none) == (@renews(number) and is_in_range(@day_of(number)))
   claim if result is some(renewal) { renewal.number == number and @has(renewal) }
 
-  proof months_keep_direction(@first, @period.months * number, @rule)
-  proof renewal_is_near_average(self, number)
   months = try Int.of(i128(@period.months) * number)
   days = try Int.of(@period.whole_days() * number)
   date = Period { months, days }.add_to(@first, @rule) catch _ { return none }
@@ -236,18 +232,13 @@ fn Schedule.estimate(self, date: Date) -> Int {
   elapsed = i128(max(time.days_between(@first, date), 0)) * seconds_per_day
   count = elapsed / average
 
-  proof renewal_is_near_average(self, count - 1)
+  // A renewal strays from its average by less than one period, which is why there's a margin of one
+  // renewal on each side.
   proof renewal_is_near_average(self, count + 2)
-  prove average == @period.average_length()
+  proof renewal_is_near_average(self, count - 1)
   prove average * count <= elapsed < average * count + average
   prove every number in 0..count { @day_of(number) < time.epoch_day(date) } by {
     renewals_are_in_order(self, number, count - 1)
-  }
-
-  prove every number: Int {
-    if number >= count + 2 { @day_of(number) > time.epoch_day(date) }
-  } by {
-    renewals_are_in_order(self, count + 2, number)
   }
 
   Int(count)

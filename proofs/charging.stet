@@ -60,9 +60,13 @@ proof fn accrued_in_cycle(schedule: Schedule, count: Int, number: Int, day: Int,
     if last < number {
       renewals_are_in_order(schedule, last, schedule.following(last))
       renewals_are_in_order(schedule, schedule.following(last), number)
+
+      // An earlier cycle is over.
       prove schedule.cost_before(last, day, price) == if schedule.renews(last) { price } else { 0 }
     } else if last > number {
       renewals_are_in_order(schedule, schedule.following(number), last)
+
+      // A later one hasn't begun.
       prove schedule.cost_before(last, day, price) == 0
     }
   }
@@ -77,7 +81,6 @@ proof fn accrued_by(schedule: Schedule, cycle: Cycle, date: Date, used: Int, pri
     == price * schedule.cycles_below(cycle.number) + price * used / cycle.days
 
   accrued_in_cycle(schedule, 3_652_425, cycle.number, day, price)
-  prove schedule.cost_before(cycle.number, day, price) == price * used / cycle.days
 }
 
 proof fn all_cycles_count(schedule: Schedule, count: Int) {
@@ -86,21 +89,13 @@ proof fn all_cycles_count(schedule: Schedule, count: Int) {
   claim schedule.cycles_below(count) == count
   decreases count
 
-  if count > 0 {
-    all_cycles_count(schedule, count - 1)
-    agrees_with_std(schedule.first)
-    prove schedule.renews(count - 1)
-  }
+  if count > 0 { all_cycles_count(schedule, count - 1) }
 }
 
 // Each cycle's part of a span adds up across a cut, so the sum does too.
 pub proof fn exact_charges_add_up(schedule: Schedule, from: Date, cut: Date, to: Date, price: Int) {
   claim schedule.exact_charge(from, to, price)
     == schedule.exact_charge(from, cut, price) + schedule.exact_charge(cut, to, price)
-
-  cost_is_a_difference(schedule, 3_652_425, time.epoch_day(from), time.epoch_day(to), price)
-  cost_is_a_difference(schedule, 3_652_425, time.epoch_day(from), time.epoch_day(cut), price)
-  cost_is_a_difference(schedule, 3_652_425, time.epoch_day(cut), time.epoch_day(to), price)
 }
 
 pub proof fn a_part_runs_out(schedule: Schedule, from: Date, cut: Date, to: Date) {
@@ -115,40 +110,6 @@ pub proof fn exact_charge_follows_the_price(schedule: Schedule, from: Date, to: 
 
   spec cost = schedule.exact_charge(from, to, price)
   claim (price > 0 or cost <= 0) and (price < 0 or cost >= 0)
-
-  costs_follow_the_price(schedule, 3_652_425, time.epoch_day(from), time.epoch_day(to), price)
-}
-
-// No cycle's part of a span has the opposite sign to the price, so the sum hasn't either.
-proof fn costs_follow_the_price(schedule: Schedule, count: Int, from: Int, to: Int, price: Int) {
-  require from <= to
-
-  spec cost = schedule.cost_in_cycles(count, from, to, price)
-  claim (price > 0 or cost <= 0) and (price < 0 or cost >= 0)
-
-  decreases max(count, 0)
-
-  if count > 0 {
-    last = count - 1
-    costs_follow_the_price(schedule, last, from, to, price)
-
-    begins = schedule.day_of(last)
-    days = schedule.day_of(schedule.following(last)) - begins
-    renewals_are_in_order(schedule, last, schedule.following(last))
-    shares_follow_the_price(price, 0, from - begins, days)
-    shares_follow_the_price(price, 0, to - begins, days)
-    shares_follow_the_price(price, from - begins, to - begins, days)
-    shares_follow_the_price(price, from - begins, days, days)
-    part = schedule.cost_before(last, to, price) - schedule.cost_before(last, from, price)
-    prove (price > 0 or part <= 0) and (price < 0 or part >= 0)
-  }
-}
-
-proof fn shares_follow_the_price(price: Int, fewer: Int, more: Int, days: Int) {
-  require days > 0
-
-  spec part = price * more / days - price * fewer / days
-  claim if fewer <= more { (price > 0 or part <= 0) and (price < 0 or part >= 0) }
 }
 
 // What a cycle's first days cost, and that they're all in range.
@@ -170,14 +131,8 @@ pub proof fn cost_within_a_cycle(
   next = schedule.following(cycle.number)
   renewals_are_in_order(schedule, 0, next)
   time.epoch_day_round_trip(cycle.next_begins)
-  prove next < 3_652_425 and is_in_range(schedule.day_of(next))
-  prove every day in time.epoch_day(cycle.begins)..time.epoch_day(to) {
-    not schedule.runs_out_after(day)
-  }
 
   cost_is_a_difference(schedule, 3_652_425, time.epoch_day(cycle.begins), time.epoch_day(to), price)
   accrued_by(schedule, cycle, date, 0, price)
   accrued_by(schedule, cycle, date, used, price)
-  shares_follow_the_price(price, 0, used, cycle.days)
-  shares_follow_the_price(price, used, cycle.days, cycle.days)
 }

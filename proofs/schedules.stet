@@ -4,8 +4,6 @@ part of periods
 
 pub proof fn starts_on_the_first_date(schedule: Schedule) {
   claim schedule.renews(0) and schedule.day_of(0) == time.epoch_day(schedule.first)
-
-  months_keep_direction(schedule.first, 0, schedule.rule)
 }
 
 // Each renewal is at least a day after the one before it, even if one of them is skipped.
@@ -16,11 +14,8 @@ pub proof fn renewals_are_in_order(schedule: Schedule, earlier: Int, later: Int)
 
   if earlier < later {
     months = schedule.period.months
-    days = schedule.period.all_days()
     start = month_number(schedule.first)
     months_are_in_order(start + months * earlier, start + months * later)
-    prove months * later - months * earlier >= if months > 0 { later - earlier } else { 0 }
-    prove days * later - days * earlier >= if days > 0 { later - earlier } else { 0 }
   }
 }
 
@@ -31,12 +26,8 @@ proof fn renewal_is_near_average(schedule: Schedule, number: Int) {
   claim (seconds - schedule.period.average_length() * number).abs()
     <= if schedule.period.months == 0 { 0 } else { 8 * 86_400 }
 
-  months = schedule.period.months * number
-  days = schedule.period.all_days() * number
-  prove schedule.period.average_length() * number == months * 2_629_746 + days * 86_400
   agrees_with_std(schedule.first)
   month_starts_near_average(month_number(schedule.first))
-  month_starts_near_average(month_number(schedule.first) + months)
 }
 
 // The terms agree with what a caller gets by multiplying the period and adding it.
@@ -52,6 +43,4 @@ pub proof fn adding_gives_the_renewal(schedule: Schedule, number: Int, multiple:
   claim schedule.renews(number) == not is_refused(schedule.first, multiple.months, schedule.rule)
   claim schedule.day_of(number)
     == day_after(schedule.first, multiple.months, schedule.rule) + multiple.all_days()
-
-  prove multiple.seconds == schedule.period.seconds / 86_400 * number * 86_400
 }
