@@ -27,11 +27,23 @@ ScheduleError is Shown {
   }
 }
 
-// Dates that recur. Renewal n is where n times the period ends, if it begins on the first date.
+// A schedule can't keep off weekends, because its period is only one or two days. This isn't a case
+// of ScheduleError, so that callers who never ask for that needn't handle it.
+pub data PeriodTooShort {}
+
+PeriodTooShort is Shown {
+  fn text(self) -> LogLine {
+    "to keep off weekends, a schedule's period has to be at least 3 days"
+  }
+}
+
+// Dates that recur. Renewal n is where n times the period ends, if it begins on the first date. In
+// a schedule that keeps off weekends, each renewal after the first date then waits out a weekend.
 pub type Schedule {
   pub readonly first: Date,
   pub readonly period: Period,
   pub readonly rule: MonthEnd,
+  pub readonly keeps_off_weekends: Bool,
 }
   claim @period.seconds % 86_400 == 0 and @period.goes_forward()
 
@@ -50,6 +62,11 @@ pub data Cycle {
 }
 
 const last_date = Date { year: 9999, month: 12, day: 31 }
+const days_per_weekend = 2
+
+// `Date.weekday` counts from 1 for Monday.
+const saturday = 6
+const next_monday = 8
 
 // Makes a schedule. The period's seconds count as days, so 48 hours is two days. Under `:refuse`, a
 // renewal that's refused is skipped, and the others keep their numbers.
@@ -67,7 +84,15 @@ pub fn Schedule.new(first: Date, period: Period, rule: MonthEnd) -> Schedule fai
   if period.seconds % seconds_per_day != 0 { fail :part_of_a_day }
   days = period.whole_days()
   if period.months < 0 or days < 0 or period.months == 0 and days == 0 { fail :not_forward }
-  Schedule { first, period, rule }
+  Schedule { first, period, rule, keeps_off_weekends: false }
+}
+
+// Returns the same schedule, but with each renewal that's on a Saturday or a Sunday moved to the
+// Monday after. Renewal 0 stays on the first date. It fails for a period of one or two days.
+pub fn Schedule.off_weekends(self) -> Schedule fails PeriodTooShort {
+  // Renewals would share a Monday, and the cycles between them would be empty.
+  if @period.months == 0 and @period.whole_days() <= days_per_weekend { fail PeriodTooShort {} }
+  Schedule { ..self, keeps_off_weekends: true }
 }
 
 // Returns the first renewal that's strictly after `date`. It fails only with `:out_of_range`.
@@ -215,7 +240,14 @@ fn Schedule.renewal(self, number: Int) -> Renewal? {
   months = try Int.of(i128(@period.months) * number)
   days = try Int.of(@period.whole_days() * number)
   date = Period { months, days }.add_to(@first, @rule) catch _ { return none }
-  Renewal { number, date }
+  if not @keeps_off_weekends or number == 0 { return Renewal { number, date } }
+  Renewal { number, date: wait_out_weekend(date) }
+}
+
+fn wait_out_weekend(date: Date) -> Date {
+  weekday = date.weekday()
+  if weekday < saturday { return date }
+  date.plus_days(next_monday - weekday) else panic("the calendar ends on a Friday")
 }
 
 // Returns how many periods of average length fit from the first date to `date`, so that no search

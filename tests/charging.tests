@@ -1,11 +1,7 @@
 import periods { MonthEnd, Period, Schedule }
-import ./model { date, first_dates, monthly, moved, steps, walk_charge, walk_renewals }
+import ./model { cost, date, first_dates, monthly, moved, steps, walk_charge, walk_renewals }
 
 type Offset = Int where -40 <= it <= 3500
-
-fn cost(schedule: Schedule, from: Str, to: Str, price: Int) -> Int {
-  schedule.charge(date(from), date(to), price)
-}
 
 fn monthly_cost(from: Str, to: Str, price: Int) -> Int {
   cost(monthly("2027-01-31", :clamp), from, to, price)

@@ -1,16 +1,6 @@
 import periods { Cycle, MonthEnd, Period, Schedule }
 import time { Date }
-import ./model { date, first_dates, monthly, moved, steps, walk_renewals }
-
-fn next(schedule: Schedule, day: Str) -> Text {
-  renewal = schedule.next_renewal(date(day))
-  "{renewal.number} on {renewal.date}"
-}
-
-fn cycle(schedule: Schedule, day: Str) -> Text {
-  found = schedule.cycle_of(date(day)) else return "none"
-  "{found.number}: {found.begins} to {found.next_begins}, {found.days_used} of {found.days}"
-}
+import ./model { cycle, date, first_dates, monthly, moved, next, steps, walk_renewals }
 
 test "a cycle has the renewal that begins it, but not the next" {
   schedule = monthly("2027-01-31", :clamp)

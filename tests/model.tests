@@ -86,3 +86,23 @@ pub fn walk_charge(renewals: [Renewal], from: Date, to: Date, price: Int) -> i12
 
   total
 }
+
+// A schedule's four answers, for dates that are written as text.
+
+pub fn listed(schedule: Schedule, from: Str, to: Str) -> Text {
+  schedule.renewals(date(from), date(to)).map(it => "{it.number} on {it.date}").join(", ")
+}
+
+pub fn next(schedule: Schedule, day: Str) -> Text {
+  renewal = schedule.next_renewal(date(day))
+  "{renewal.number} on {renewal.date}"
+}
+
+pub fn cycle(schedule: Schedule, day: Str) -> Text {
+  found = schedule.cycle_of(date(day)) else return "none"
+  "{found.number}: {found.begins} to {found.next_begins}, {found.days_used} of {found.days}"
+}
+
+pub fn cost(schedule: Schedule, from: Str, to: Str, price: Int) -> Int {
+  schedule.charge(date(from), date(to), price)
+}

@@ -1,9 +1,5 @@
 import periods { MonthEnd, Period, Schedule, ScheduleError }
-import ./model { date, first_dates, monthly, moved, steps, walk_renewals }
-
-fn listed(schedule: Schedule, from: Str, to: Str) -> Text {
-  schedule.renewals(date(from), date(to)).map(it => "{it.number} on {it.date}").join(", ")
-}
+import ./model { date, first_dates, listed, monthly, moved, steps, walk_renewals }
 
 test "a schedule's period has to be whole days, and go forward" {
   first = date("2027-01-01")

@@ -1,0 +1,85 @@
+import periods { MonthEnd, Period, PeriodTooShort, Schedule }
+import ./model { cost, cycle, date, listed, monthly, moved, next }
+
+fn from_the_15th() -> Schedule { monthly("2027-01-15", :clamp).off_weekends() }
+
+test "a schedule keeps off weekends only if it's asked to" {
+  plain = monthly("2027-01-15", each(MonthEnd.all))
+  asked = plain.off_weekends()
+  expect asked.keeps_off_weekends and not plain.keeps_off_weekends
+  expect (asked.first, asked.period, asked.rule) == (plain.first, plain.period, plain.rule)
+  expect asked.off_weekends() == asked
+  expect listed(plain, "2027-05-01", "2027-09-01")
+    == "4 on 2027-05-15, 5 on 2027-06-15, 6 on 2027-07-15, 7 on 2027-08-15"
+}
+
+test "a renewal on a weekend waits for Monday, and doesn't shift the later ones" {
+  expect listed(from_the_15th(), "2027-04-01", "2027-10-01")
+    == "3 on 2027-04-15, 4 on 2027-05-17, 5 on 2027-06-15, "
+      + "6 on 2027-07-15, 7 on 2027-08-16, 8 on 2027-09-15"
+}
+
+test "cycles, next renewals and lists go by the moved date" {
+  schedule = from_the_15th()
+  expect cycle(schedule, "2027-05-16") == "3: 2027-04-15 to 2027-05-17, 31 of 32"
+  expect next(schedule, "2027-05-15") == "4 on 2027-05-17"
+  expect cycle(schedule, "2027-05-17") == "4: 2027-05-17 to 2027-06-15, 0 of 29"
+  expect listed(schedule, "2027-05-15", "2027-05-17") == ""
+  expect listed(schedule, "2027-05-16", "2027-05-18") == "4 on 2027-05-17"
+}
+
+fn cost_from_the_15th(from: Str, to: Str) -> Int { cost(from_the_15th(), from, to, 1000) }
+
+test cost_from_the_15th {
+  "2027-04-15", "2027-05-17" => 1000
+  "2027-04-15", "2027-05-15" => 937
+  "2027-05-15", "2027-05-17" => 63
+  "2027-05-17", "2027-06-01" => 517
+  "2027-06-01", "2027-06-15" => 483
+}
+
+test "a renewal may move into the next month" {
+  schedule = monthly("2027-01-31", :clamp).off_weekends()
+  expect listed(schedule, "2027-01-01", "2027-05-01")
+    == "0 on 2027-01-31, 1 on 2027-03-01, 2 on 2027-03-31, 3 on 2027-04-30"
+  expect cycle(schedule, "2027-01-31") == "0: 2027-01-31 to 2027-03-01, 0 of 29"
+}
+
+test "a refused renewal is still skipped" {
+  expect listed(monthly("2027-01-31", :refuse).off_weekends(), "2027-01-01", "2027-12-01")
+    == "0 on 2027-01-31, 2 on 2027-03-31, 4 on 2027-05-31, "
+      + "6 on 2027-08-02, 7 on 2027-08-31, 9 on 2027-11-01"
+}
+
+test "renewal 0 stays on a weekend" {
+  schedule = Schedule.new(date("2027-01-09"), Period.of(weeks: 1), :clamp).off_weekends()
+  expect listed(schedule, "2027-01-01", "2027-02-02")
+    == "0 on 2027-01-09, 1 on 2027-01-18, 2 on 2027-01-25, 3 on 2027-02-01"
+  expect cycle(schedule, "2027-01-10") == "0: 2027-01-09 to 2027-01-18, 1 of 9"
+}
+
+test "renewals still move 7,000 years on" {
+  expect cycle(from_the_15th(), "9027-07-15") == "84005: 9027-06-15 to 9027-07-16, 30 of 31"
+  expect cost_from_the_15th("2027-01-15", "9027-07-16") == 84_006_000
+}
+
+test "a period of one or two days can't keep off weekends" {
+  period = each(
+    Period { days: 1 },
+    Period { days: 2 },
+    Period.of(hours: 48),
+    Period.of(days: 3, hours: -24),
+  )
+
+  schedule = Schedule.new(moved(date("2027-01-04"), each(0..7)), period, :clamp)
+  expect schedule.off_weekends() fails PeriodTooShort {}
+  expect "{PeriodTooShort {}}"
+    == "to keep off weekends, a schedule's period has to be at least 3 days"
+}
+
+test "a period of three days can, and leaves a cycle at least one" {
+  period = each(Period { days: 3 }, Period.of(hours: 72), Period.of(days: 1, hours: 48))
+  schedule = Schedule.new(date("2027-01-06"), period, :clamp).off_weekends()
+  expect cycle(schedule, "2027-01-11") == "1: 2027-01-11 to 2027-01-12, 0 of 1"
+  expect cost(schedule, "2027-01-11", "2027-01-12", 1000) == 1000
+}
