@@ -1,5 +1,5 @@
 import periods { MonthEnd, Period, Schedule }
-import ./model { cost, date, first_dates, monthly, moved, steps, walk_charge, walk_renewals }
+import ./model { cost, date, first_dates, monthly, moved, plans, walk_charge, walk_renewals }
 
 type Offset = Int where -40 <= it <= 3500
 
@@ -74,10 +74,10 @@ test "charges agree with the model" (a: Offset, b: Offset, price: Int) {
   first = date(each(first_dates))
   (from, to) = (moved(first, min(a, b)), moved(first, max(a, b)))
 
-  for (months, days) in steps {
+  for plan in plans {
     for rule in MonthEnd.all {
-      schedule = Schedule.new(first, Period { months, days }, rule)
-      renewals = walk_renewals(first, months, days, rule, to)
+      schedule = plan.schedule(first, rule)
+      renewals = walk_renewals(first, plan, rule, to)
       if Int.of(walk_charge(renewals, from, to, price)) is some(expected) {
         expect schedule.charge(from, to, price) == expected
       } else {

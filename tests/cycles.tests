@@ -1,6 +1,6 @@
 import periods { Cycle, MonthEnd, Period, Schedule }
 import time { Date }
-import ./model { cycle, date, first_dates, monthly, moved, next, steps, walk_renewals }
+import ./model { cycle, date, first_dates, monthly, moved, next, plans, walk_renewals }
 
 test "a cycle has the renewal that begins it, but not the next" {
   schedule = monthly("2027-01-31", :clamp)
@@ -65,10 +65,10 @@ test "a renewal may be on the calendar's last day" {
 
 test "cycles and next renewals agree with the model" {
   first = date(each(first_dates))
-  (months, days) = each(steps)
+  plan = each(plans)
   rule = each(MonthEnd.all)
-  schedule = Schedule.new(first, Period { months, days }, rule)
-  all = walk_renewals(first, months, days, rule, moved(first, 800))
+  schedule = plan.schedule(first, rule)
+  all = walk_renewals(first, plan, rule, moved(first, 800))
 
   for at in 1..all.size {
     (latest, following) = (all[at - 1], all[at])
@@ -90,9 +90,9 @@ test "however far off a date is, its cycle's ends are multiples of the period" (
   first: Date,
   day: Date,
 ) {
-  (months, days) = each(steps)
-  (period, rule) = (Period { months, days }, each(MonthEnd.all))
-  schedule = Schedule.new(first, period, rule)
+  (plan, rule) = (each(plans), each(MonthEnd.all))
+  schedule = plan.schedule(first, rule)
+  period = schedule.period
 
   // No cycle of these periods is longer than eight years.
   following = schedule.next_renewal(day) catch :out_of_range {
@@ -100,9 +100,11 @@ test "however far off a date is, its cycle's ends are multiples of the period" (
     return
   }
 
-  expect period.times(following.number).add_to(first, rule) == following.date
+  expect plan.due_date(following.number, period.times(following.number).add_to(first, rule))
+    == following.date
   if schedule.cycle_of(day) is some(found) {
-    expect period.times(found.number).add_to(first, rule) == found.begins
+    expect plan.due_date(found.number, period.times(found.number).add_to(first, rule))
+      == found.begins
     expect found.begins <= day < found.next_begins and found.next_begins == following.date
     for number in found.number + 1..following.number {
       expect period.times(number).add_to(first, rule) fails :no_such_day

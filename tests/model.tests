@@ -31,17 +31,32 @@ pub fn moved(start: Date, days: Int) -> Date {
   start.plus_days(days) else panic("the model has left the calendar")
 }
 
+// Counts from a known Saturday, and so doesn't share the package's `Date.weekday`.
+pub fn is_weekend(day: Date) -> Bool {
+  time.days_between(Date { year: 2027, month: 1, day: 9 }, day).floor_mod(7) <= 1
+}
+
+// A small period to make a schedule from, and whether that keeps off weekends.
+pub data Plan { months: Int, days: Int, keeps_off_weekends: Bool = false }
+
+pub fn Plan.schedule(self, first: Date, rule: MonthEnd) -> Schedule {
+  plain = Schedule.new(first, Period { months: @months, days: @days }, rule)
+  if @keeps_off_weekends { plain.off_weekends() } else { plain }
+}
+
+// Takes the date that adding a multiple of the period gave, and waits a day at a time.
+pub fn Plan.due_date(self, number: Int, added: Date) -> Date {
+  var day = added
+  while @keeps_off_weekends and number > 0 and is_weekend(day) { day = moved(day, 1) }
+  day
+}
+
 // Every renewal that isn't skipped, through the first one after `last`.
-pub fn walk_renewals(
-  first: Date,
-  months: Int,
-  days: Int,
-  rule: MonthEnd,
-  last: Date,
-) -> List<Renewal> {
+pub fn walk_renewals(first: Date, plan: Plan, rule: MonthEnd, last: Date) -> List<Renewal> {
   var renewals = List<Renewal>(), number = 0
   loop {
-    if walk(first, months * number, days * number, rule) is some(day) {
+    if walk(first, plan.months * number, plan.days * number, rule) is some(added) {
+      day = plan.due_date(number, added)
       renewals.push(Renewal { number, date: day })
       if day > last { return renewals }
     }
@@ -50,17 +65,12 @@ pub fn walk_renewals(
   }
 }
 
-// Small periods to make schedules from, as months and days.
-pub const steps: List<(Int, Int)> = [
-  (0, 1),
-  (0, 7),
-  (1, 0),
-  (1, 1),
-  (1, 15),
-  (2, 40),
-  (3, 0),
-  (12, 0),
-]
+// These are months and days. Three days is the shortest period that can keep off weekends.
+const steps: List<(Int, Int)> = [(0, 3), (0, 7), (1, 0), (1, 1), (1, 15), (2, 40), (3, 0), (12, 0)]
+
+pub const plans: List<Plan> = [Plan { months: 0, days: 1 }]
+  + steps.map(((months, days)) => Plan { months, days })
+  + steps.map(((months, days)) => Plan { months, days, keeps_off_weekends: true })
 
 // First dates that the rules treat differently. From 2096, the year 2100 has no leap day.
 pub const first_dates: List<Text> = [

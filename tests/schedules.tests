@@ -1,5 +1,5 @@
 import periods { MonthEnd, Period, Schedule, ScheduleError }
-import ./model { date, first_dates, listed, monthly, moved, steps, walk_renewals }
+import ./model { date, first_dates, listed, monthly, moved, plans, walk_renewals }
 
 test "a schedule's period has to be whole days, and go forward" {
   first = date("2027-01-01")
@@ -69,10 +69,10 @@ test "each of a schedule's failures says what went wrong" {
 
 test "the renewals in a span agree with the model" {
   first = date(each(first_dates))
-  (months, days) = each(steps)
+  plan = each(plans)
   rule = each(MonthEnd.all)
-  schedule = Schedule.new(first, Period { months, days }, rule)
-  all = walk_renewals(first, months, days, rule, moved(first, 800))
+  schedule = plan.schedule(first, rule)
+  all = walk_renewals(first, plan, rule, moved(first, 800))
 
   for from in moved(first, -3).through(moved(first, 400)) {
     for length in [0, 1, 30, 400] {

@@ -1,5 +1,5 @@
 import periods { MonthEnd, Period, PeriodTooShort, Schedule }
-import ./model { cost, cycle, date, listed, monthly, moved, next }
+import ./model { Plan, cost, cycle, date, is_weekend, listed, monthly, moved, next, walk_renewals }
 
 fn from_the_15th() -> Schedule { monthly("2027-01-15", :clamp).off_weekends() }
 
@@ -82,4 +82,56 @@ test "a period of three days can, and leaves a cycle at least one" {
   schedule = Schedule.new(date("2027-01-06"), period, :clamp).off_weekends()
   expect cycle(schedule, "2027-01-11") == "1: 2027-01-11 to 2027-01-12, 0 of 1"
   expect cost(schedule, "2027-01-11", "2027-01-12", 1000) == 1000
+}
+
+test "a period is refused just when its renewals would share a date" {
+  first = moved(date("2027-01-25"), each(0..7))
+  plan = Plan { months: each(0, 1), days: each(1..=15), keeps_off_weekends: true }
+  all = walk_renewals(first, plan, :clamp, moved(first, 400))
+  if all.any(a => all.any(b => a.number != b.number and a.date == b.date)) {
+    expect plan.schedule(first, :clamp) fails PeriodTooShort {}
+  } else {
+    expect plan.schedule(first, :clamp).renewals(first, all[all.size - 1].date)
+      == all[..all.size - 1]
+  }
+}
+
+test "every renewal in the calendar is kept, on a weekday of its own, and charged for" {
+  (first, last) = (date("0000-01-31"), date("9999-12-31"))
+  plain = Schedule.new(first, Period { months: 1 }, each(MonthEnd.all))
+  schedule = plain.off_weekends()
+  all = schedule.renewals(first, last)
+  expect all.map(it => it.number) == plain.renewals(first, last).map(it => it.number)
+  for at in 1..all.size {
+    expect all[at].date > all[at - 1].date and not is_weekend(all[at].date)
+  }
+
+  expect schedule.charge(first, all[all.size - 1].date, 100) == (all.size - 1) * 100
+}
+
+// The calendar begins on a Saturday, and ends on a Friday.
+test "the limits are those of any other schedule" {
+  weekly = Schedule.new(date("0000-01-01"), Period.of(weeks: 1), :clamp).off_weekends()
+  expect next(weekly, "0000-01-01") == "1 on 0000-01-10"
+  expect next(weekly, "9999-12-26") == "521774 on 9999-12-27"
+  expect next(weekly, "9999-12-27") fails :out_of_range
+  expect cycle(weekly, "9999-12-27") fails :out_of_range
+  expect cost(weekly, "0000-01-01", "9999-12-27", 1) == 521_774
+  expect cost(weekly, "0000-01-01", "9999-12-28", 1) fails :out_of_range
+
+  to_the_end = monthly("9999-10-31", :clamp).off_weekends()
+  expect next(to_the_end, "9999-12-30") == "2 on 9999-12-31"
+  expect listed(to_the_end, "9999-12-01", "9999-12-31") == ""
+}
+
+test "huge periods can keep off weekends" {
+  first = date("2027-01-06")
+  period =
+    each(Period { months: Int.max_value() }, Period { days: Int.max_value(), seconds: 86_400 })
+  expect listed(Schedule.new(first, period, :clamp).off_weekends(), "0000-01-01", "9999-12-31")
+    == "0 on 2027-01-06"
+
+  days = Int.max_value() / 86_400
+  cancels_out = Schedule.new(first, Period { days: 3 - days, seconds: days * 86_400 }, :clamp)
+  expect next(cancels_out.off_weekends(), "2027-01-29") == "8 on 2027-02-01"
 }
