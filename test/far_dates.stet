@@ -25,21 +25,28 @@ fn time_year(schedule: Schedule, year: Int) -> Duration {
   Clock.monotonic() - began
 }
 
+fn stays_quick(schedule: Schedule) -> Bool {
+  // The best of several rounds is little affected by a busy machine.
+  var near = 1h, far = 1h
+  for _ in 0..rounds {
+    near = min(near, time_year(schedule, first.year))
+    far = min(far, time_year(schedule, first.year + 7000))
+  }
+
+  weekends = if schedule.keeps_off_weekends { ", off weekends" } else { "" }
+  Console.print("{schedule.period}, {schedule.rule}{weekends}: {near} near, {far} far")
+  far <= near * most_times_slower
+}
+
 fn main() -> u8 {
   var status: u8 = 0
-  for period in [Period { days: 1 }, Period { months: 1 }, Period { months: 1, days: 15 }] {
-    for rule in MonthEnd.all {
-      schedule = Schedule.new(first, period, rule)
+  for rule in MonthEnd.all {
+    for period in [Period { days: 1 }, Period { months: 1 }, Period { months: 1, days: 15 }] {
+      if not stays_quick(Schedule.new(first, period, rule)) { status = 1 }
+    }
 
-      // The best of several rounds is little affected by a busy machine.
-      var near = 1h, far = 1h
-      for _ in 0..rounds {
-        near = min(near, time_year(schedule, first.year))
-        far = min(far, time_year(schedule, first.year + 7000))
-      }
-
-      Console.print("{period}, {rule}: {near} near, {far} far")
-      if far > near * most_times_slower { status = 1 }
+    for period in [Period { days: 3 }, Period { months: 1 }, Period { months: 1, days: 15 }] {
+      if not stays_quick(Schedule.new(first, period, rule).off_weekends()) { status = 1 }
     }
   }
 
