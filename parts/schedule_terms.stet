@@ -10,11 +10,26 @@ pub spec fn Period.goes_forward(self) -> Bool {
   @months >= 0 and @all_days() >= 0 and (@months > 0 or @all_days() > 0)
 }
 
+// Whether a period that goes forward is only one or two days.
+pub spec fn Period.fits_in_a_weekend(self) -> Bool { @months == 0 and @all_days() <= 2 }
+
+// The day itself, or the Monday after if it's a Saturday or a Sunday. Day 0 was a Thursday.
+pub spec fn first_weekday_from(day: Int) -> Int {
+  if day.floor_mod(7) == 2 { day + 2 } else if day.floor_mod(7) == 3 { day + 1 } else { day }
+}
+
 // The day on which `number` times the period ends, which may be after the year 9999. For a skipped
 // renewal, it's the day that `:spill` would give.
-pub spec fn Schedule.day_of(self, number: Int) -> Int {
+pub spec fn Schedule.unmoved_day_of(self, number: Int) -> Int {
   opaque
   day_after(@first, @period.months * number, @rule) + @period.all_days() * number
+}
+
+// The day of the renewal with this number, after any wait for Monday.
+pub spec fn Schedule.day_of(self, number: Int) -> Int {
+  opaque
+  day = @unmoved_day_of(number)
+  if @keeps_off_weekends and number > 0 { first_weekday_from(day) } else { day }
 }
 
 // Whether there's a renewal with this number that isn't skipped, in any year.

@@ -46,6 +46,7 @@ pub type Schedule {
   pub readonly keeps_off_weekends: Bool,
 }
   claim @period.seconds % 86_400 == 0 and @period.goes_forward()
+  claim if @keeps_off_weekends { not @period.fits_in_a_weekend() }
 
 // One of a schedule's dates. Renewal 0 is the first date.
 pub data Renewal { number: Int, date: Date }
@@ -79,6 +80,7 @@ pub fn Schedule.new(first: Date, period: Period, rule: MonthEnd) -> Schedule fai
     succeeds and result.first == first and result.period == period and result.rule == rule
   }
 
+  claim if succeeds { not result.keeps_off_weekends }
   claim terminates
 
   if period.seconds % seconds_per_day != 0 { fail :part_of_a_day }
@@ -90,6 +92,14 @@ pub fn Schedule.new(first: Date, period: Period, rule: MonthEnd) -> Schedule fai
 // Returns the same schedule, but with each renewal that's on a Saturday or a Sunday moved to the
 // Monday after. Renewal 0 stays on the first date. It fails for a period of one or two days.
 pub fn Schedule.off_weekends(self) -> Schedule fails PeriodTooShort {
+  claim fails == @period.fits_in_a_weekend()
+  claim if succeeds {
+    result.first == @first and result.period == @period and result.rule == @rule
+  }
+
+  claim if succeeds { result.keeps_off_weekends }
+  claim terminates
+
   // Renewals would share a Monday, and the cycles between them would be empty.
   if @period.months == 0 and @period.whole_days() <= days_per_weekend { fail PeriodTooShort {} }
   Schedule { ..self, keeps_off_weekends: true }
@@ -245,6 +255,8 @@ fn Schedule.renewal(self, number: Int) -> Renewal? {
 }
 
 fn wait_out_weekend(date: Date) -> Date {
+  claim time.epoch_day(result) == first_weekday_from(time.epoch_day(date))
+
   weekday = date.weekday()
   if weekday < saturday { return date }
   date.plus_days(next_monday - weekday) else panic("the calendar ends on a Friday")
@@ -264,8 +276,8 @@ fn Schedule.estimate(self, date: Date) -> Int {
   elapsed = i128(max(time.days_between(@first, date), 0)) * seconds_per_day
   count = elapsed / average
 
-  // A renewal strays from its average by less than one period, which is why there's a margin of one
-  // renewal on each side.
+  // A renewal strays from its average by less than one period, even if it waits for Monday, which
+  // is why there's a margin of one renewal on each side.
   proof renewal_is_near_average(self, count + 2)
   proof renewal_is_near_average(self, count - 1)
   prove average * count <= elapsed < average * count + average
