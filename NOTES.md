@@ -24,5 +24,3 @@
 - Past 9,600 years, a comparison's examples needn't be dates that the periods can be added to, even if there are such dates. For 9,601 years back plus a month, against the same plus 30 days, the examples are in 2000, and only `compare_from` shows their outcomes.
 - A schedule has its renewals even where `times` would overflow, as it can if a period's huge days and seconds nearly cancel out.
 - No span has the day 9999-12-31, so a renewal on that day is never listed. It can still be the next renewal, and end a cycle.
-- A renewal that's moved off a weekend goes to the Monday after, even in the next month. It keeps its number and doesn't shift the later ones, and a refused one is still skipped.
-- Next renewals, cycles, lists and charges all go by the moved dates, with the same limits and speed as for any other schedule.

@@ -90,12 +90,13 @@ fn main() {
 | Call | What it does | It can fail with, in this order |
 |-|-|-|
 | `Schedule.new(first, period, rule)` | Makes a schedule, whose `first`, `period` and `rule` can be read back | `:part_of_a_day`, `:not_forward` |
+| `s.off_weekends()` | Makes the same schedule, but one that [keeps off weekends](#keeping-off-weekends). `keeps_off_weekends` reads that back | `PeriodTooShort` |
 | `s.next_renewal(date)` | Finds the `number` and `date` of the first renewal strictly after a date | `:out_of_range` |
 | `s.cycle_of(date)` | Finds the cycle that a date is in: its `number`, `begins`, `next_begins`, `days_used` before that date, and `days` in all | `:out_of_range` |
 | `s.renewals(from, to)` | Lists the renewals in a span, in order | `:backward` |
 | `s.charge(from, to, price)` | Finds the cents owed for a span, given the price of one cycle | `:backward`, `:out_of_range`, `:overflow` |
 
-These failures are the cases of `ScheduleError`. If one `catch` covers a period's calls too, name the type, as in `catch ScheduleError.out_of_range`. Schedules are for dates, and not moments.
+Apart from `PeriodTooShort`, these failures are the cases of `ScheduleError`. If one `catch` covers a period's calls too, name the type, as in `catch ScheduleError.out_of_range`. Schedules are for dates, and not moments.
 
 - **The period's** seconds count as days, so 48 hours is two days. Its months and its days then can't be negative, or both zero. No period is too long.
 - **Renewal** 0 is the first date, and renewal n is where n times the period ends from there, so February never shortens the later ones. Under `:refuse`, a refused renewal is skipped, and the others keep their numbers.
@@ -105,6 +106,34 @@ These failures are the cases of `ScheduleError`. If one `catch` covers a period'
 - **Limits.** `next_renewal` and `cycle_of` are `:out_of_range` when the next renewal is after the year 9999. So is a charge, if any of its days is in a cycle that ends at such a renewal. It's an `:overflow` only if the charge itself doesn't fit in an Int.
 
 A next renewal, a cycle, and a list or a charge for a short span are as quick 7,000 years after the first date as in its first year. A charge for a long span is too, unless `:refuse` may skip renewals. Then it counts them, which takes a few milliseconds for the whole calendar.
+
+### Keeping off weekends
+A bank debit can't be collected on a Saturday or a Sunday. Call `off_weekends` as you make a schedule, and such renewals wait for Monday.
+
+```stet
+import calendar/periods { Period, Schedule }
+import time { Date }
+
+fn main() {
+  first = Date { year: 2027, month: 1, day: 15 }
+  rent = Schedule.new(first, Period { months: 1 }, :clamp).off_weekends()
+  Console.print("{rent.keeps_off_weekends}")  // true
+
+  // May 15 is a Saturday. June's renewal is back on the 15th.
+  may = rent.next_renewal(Date { year: 2027, month: 5, day: 1 })
+  Console.print("{may.number} on {may.date}")  // 4 on 2027-05-17
+  june = rent.next_renewal(may.date)
+  Console.print("{june.number} on {june.date}")  // 5 on 2027-06-15
+
+  // The cycle is two days shorter, and still costs the price.
+  Console.print("{rent.charge(may.date, june.date, 1000)}")  // 1000
+}
+```
+
+- Each renewal is found as above, from the first date and under the month-end rule. If it's on a Saturday or a Sunday, it then moves to the Monday after, even if that's in the next month. There are no holidays.
+- A moved renewal keeps its number, and doesn't shift the later ones. Renewal 0 never moves, and a refused renewal is still skipped.
+- Next renewals, cycles, lists and charges all go by the moved dates, with the same limits and speed as for any other schedule.
+- **A period of one or two days fails with `PeriodTooShort`.** Its renewals would share a Monday, and the cycles between them would be empty. Every longer period works.
 
 ## What's proved
 These hold for every period, date, month-end rule and price.
@@ -117,8 +146,9 @@ These hold for every period, date, month-end rule and price.
 - Adding months keeps the day of the month if the month that's reached has it, except that `:keep_end` goes from a last day to a last day. In a month that's too short, `:clamp` and `:keep_end` stop at its last day, `:first_of_next` goes to the next first, `:spill` carries the extra days over, and `:refuse` fails. From one start, more months always end later.
 - The days are added after the months, and the seconds last. A moment's months and days keep its time of day. Adding fails just when the day is refused, the start or the end is out of range, or a date would lose part of a day.
 - Arithmetic is exact, and fails just when a count of the answer doesn't fit in an Int.
-- Making a schedule fails just when its period has part of a day or doesn't go forward.
-- A span's renewals are just the dates in it that you get by adding multiples of the period to the first date, with their numbers and in order. The next renewal is the first such date after the given one, and fails just when there's none by the end of 9999.
+- Making a schedule fails just when its period has part of a day or doesn't go forward. It keeps off weekends only if you ask, and asking fails just when the period is one or two days.
+- A span's renewals are just the dates in it that you get by adding multiples of the period to the first date, with their numbers and in order. If the schedule keeps off weekends, and only then, each one after renewal 0 waits out a weekend first. The next renewal is the first such date after the given one, and fails just when there's none by the end of 9999.
+- In a schedule that keeps off weekends, no renewal after the first date is on a Saturday or a Sunday. Waiting loses no renewal, and makes none early or more than two days late.
 - Every date from the first date on is in exactly one cycle, unless its next renewal is out of range. That cycle isn't empty, begins on the renewal that has its number and ends at the next, and its days are counted correctly. An earlier date has no cycle.
 - A charge is the sum described above, and fails just when the span is backward, a day's cycle is out of range or the sum doesn't fit, in that order.
 - A whole cycle costs exactly its price. Wherever a span that has a charge is cut in two, both parts have one, and they add up to it.
@@ -131,6 +161,6 @@ Where the proofs stop:
 - Where `times` overflows, there's no multiple to compare a renewal with. What's proved there is that it follows parts/schedule_terms.stet, which multiplies without a limit.
 - The limits on the two searches count their loops' passes, and not the work in a pass or outside the loop. The time of a comparison and that of a schedule's longest charge were only measured.
 
-Only tested: the messages of the failures, which dates a comparison picks as its examples, that its outcomes are the same under every rule, that a schedule is as quick 7,000 years on, the examples above and the demo. No rule is left to a check at run time.
+Only tested: the messages of the failures, which dates a comparison picks as its examples, that its outcomes are the same under every rule, that a schedule is as quick 7,000 years on, that a period of one or two days would have renewals share a Monday, the examples above and the demo. No rule is left to a check at run time.
 
 The laws about several calls are in proved.stet. The tests also compare adding, finding a period, comparing and schedules with a model that walks the calendar.
