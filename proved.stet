@@ -244,8 +244,6 @@ proof fn due_on_its_day(schedule: Schedule, number: Int, multiple: Period, due: 
       and time.epoch_day(added) == schedule.unmoved_day_of(number) {
     is_due(schedule, number, added, due) == (time.epoch_day(due) == schedule.day_of(number))
   }
-
-  has_its_own_day(due)
 }
 
 // A span's renewals are just the dates in it that a caller gets by adding multiples of the period,
@@ -284,7 +282,6 @@ pub proof fn the_next_renewal_is_a_multiple(schedule: Schedule, date: Date) {
 
   if schedule.next_renewal(date) returns next
       and schedule.period.times(next.number) returns multiple {
-    periods.adding_gives_the_renewal(schedule, next.number, multiple)
     due_on_its_day(schedule, next.number, multiple, next.date)
     has_its_own_day(next.date)
   }
@@ -300,7 +297,6 @@ pub proof fn a_cycle_begins_on_a_multiple(schedule: Schedule, date: Date) {
 
   if schedule.cycle_of(date) returns some(cycle)
       and schedule.period.times(cycle.number) returns multiple {
-    periods.adding_gives_the_renewal(schedule, cycle.number, multiple)
     due_on_its_day(schedule, cycle.number, multiple, cycle.begins)
     has_its_own_day(cycle.begins)
   }
@@ -348,7 +344,6 @@ pub proof fn no_debit_is_on_a_weekend(schedule: Schedule, date: Date, to: Date) 
   }
 
   periods.starts_on_the_first_date(schedule)
-  has_its_own_day(schedule.first)
 }
 
 // Keeping off weekends loses no bill, and makes none early or more than two days late.

@@ -62,6 +62,7 @@ fn Schedule.count_cycles(self, low: Int, high: Int) -> Int {
   claim result == @cycles_below(high) - @cycles_below(low)
 
   if not @can_skip() {
+    // Every number has a cycle, since moving a renewal off a weekend never skips it.
     proof all_cycles_count(self, low)
     return high - low
   }
