@@ -137,30 +137,45 @@ fn main() {
 
 ## What's proved
 These hold for every period, date, month-end rule and price.
-- Adding the period found between two dates to the first succeeds, and gives the second. So does adding the one between two moments, which is found whenever they're in range and whole seconds apart, as they are after `round_down(1s)`.
-- The period between two dates or two moments has as many months as fit, and its counts all point from the start toward the end. Between moments, its seconds are less than a day.
-- Simplifying leaves the months alone, and doesn't change the date or the moment at which a period ends.
-- When comparison says that the order depends on the start, its two dates show the two different outcomes that it states, and no start has an outcome beyond them. Both periods end in the years 0 to 9999 from those dates, unless the start and the ends span more than 9,600 years. `compare_from` works even then. To keep the ends in range, an example is moved by as few 400-year cycles as possible.
-- When it says shorter, equal or longer, no starting date or moment shows otherwise. Days up to the 28th are never refused, so there's always a start that shows it.
-- `compare_from` gives the order in which the two periods end.
-- Adding months keeps the day of the month if the month that's reached has it, except that `:keep_end` goes from a last day to a last day. In a month that's too short, `:clamp` and `:keep_end` stop at its last day, `:first_of_next` goes to the next first, `:spill` carries the extra days over, and `:refuse` fails. From one start, more months always end later.
-- The days are added after the months, and the seconds last. A moment's months and days keep its time of day. Adding fails just when the day is refused, the start or the end is out of range, or a date would lose part of a day.
+
+**Adding and finding periods**
 - Arithmetic is exact, and fails just when a count of the answer doesn't fit in an Int.
+- Simplifying leaves the months alone, and doesn't change the date or the moment at which a period ends.
+- Adding months keeps the day of the month if the month that's reached has it, except that `:keep_end` goes from a last day to a last day. In a month that's too short, `:clamp` and `:keep_end` stop at its last day, `:first_of_next` goes to the next first, `:spill` carries the extra days over, and `:refuse` fails. From one start, more months always end later.
+- The days are added after the months, and the seconds last. A moment's months and days keep its time of day.
+- Adding fails just when the day is refused, the start or the end is out of range, or a date would lose part of a day.
+- Adding the period found between two dates or two moments to the first succeeds, and gives the second.
+- That period has as many months as fit, and its counts all point from the start toward the end. Between moments, its seconds are less than a day.
+- Two moments in range have a period between them if they're whole seconds apart. `round_down(1s)` on both makes sure of that.
+
+**Comparing**
+- When comparison says shorter, equal or longer, no starting date or moment shows otherwise. Days up to the 28th are never refused, so there's always a start that shows it.
+- When it says that the order depends on the start, its two dates show the two different outcomes that it states. Those are the extremes, so if they're shorter and equal, no start gives longer.
+- From those two dates, both periods end in the years 0 to 9999, unless the start and the ends span more than 9,600 years. `compare_from` works even then.
+- `compare_from` gives the order in which the two periods end.
+
+**Schedules**
 - Making a schedule fails just when its period has part of a day or doesn't go forward. It keeps off weekends only if you ask, and asking fails just when the period is one or two days.
-- A span's renewals are just the dates in it that you get by adding multiples of the period to the first date, with their numbers and in order. If the schedule keeps off weekends, and only then, each one after renewal 0 waits out a weekend first. The next renewal is the first such date after the given one, and fails just when there's none by the end of 9999.
+- Renewal n is the date that you get by adding n times the period to the first date. If the schedule keeps off weekends, and only then, each one after renewal 0 moves from a weekend to the Monday after.
 - In a schedule that keeps off weekends, no renewal after the first date is on a Saturday or a Sunday. Waiting loses no renewal, and makes none early or more than two days late.
+- A span's list has all the renewals in it and no others, in order. The next renewal is the first one after the given date, and fails just when there's none by the end of 9999.
 - Every date from the first date on is in exactly one cycle, unless its next renewal is out of range. That cycle isn't empty, begins on the renewal that has its number and ends at the next, and its days are counted correctly. An earlier date has no cycle.
-- A charge is the sum described above, and fails just when the span is backward, a day's cycle is out of range or the sum doesn't fit, in that order.
+- A charge is the sum described under [Schedules](#schedules). It fails just when the span is backward, a day's cycle is out of range or the sum doesn't fit, in that order.
 - A whole cycle costs exactly its price. Wherever a span that has a charge is cut in two, both parts have one, and they add up to it.
-- A charge never has the opposite sign to its price. The rest of a cycle can always be refunded, and that's never more than the price.
-- No call panics, and every call above returns. However long the periods are, the search for a period tries at most four counts of months, and a comparison's search tries at most 24,000 starts, and stops once it has seen both a shorter and a longer outcome. A comparison doesn't search at all if the months are the same or the average lengths are more than 8 days apart.
+- A charge never has the opposite sign to its price. At a price of zero or more, the refund for the rest of a cycle that `cycle_of` found never fails, and is never more than the price.
+
+**Every call**
+- No call panics, and every call above returns.
+- However long the periods are, finding the period between two dates tries at most four counts of months.
+- A comparison's search tries at most 24,000 starts, and stops once it has seen both a shorter and a longer outcome. There's no search if the months are the same or the average lengths are more than 8 days apart.
 
 Where the proofs stop:
 - They rely on the claims of std's `time`, and take it that memory doesn't run out.
-- If the months lead outside the years 0 to 9999, there's no Date to describe them by. What's proved there is that they follow parts/terms.stet, which carries the same calendar and rules on without end.
-- Where `times` overflows, there's no multiple to compare a renewal with. What's proved there is that it follows parts/schedule_terms.stet, which multiplies without a limit.
-- The limits on the two searches count their loops' passes, and not the work in a pass or outside the loop. The time of a comparison and that of a schedule's longest charge were only measured.
+- If the months lead outside the years 0 to 9999, there's no Date to check them against. There they're proved to follow parts/terms.stet, which carries the same calendar and rules on without end.
+- Where `times` overflows, there's no multiple to check a renewal against. There it's proved to follow parts/schedule_terms.stet, which multiplies without a limit.
+- A comparison looks for examples from the year 2000 on, and shifts one by whole 400-year cycles if a period would end out of range. The shift is proved to be as small as it can be. Which dates it picks is only tested.
+- The limits on the two searches count tries, and not time. The time of a comparison and that of a schedule's longest charge were only measured.
 
-Only tested: the messages of the failures, which dates a comparison picks as its examples, that its outcomes are the same under every rule, that a schedule is as quick 7,000 years on, that a period of one or two days would have renewals share a Monday, the examples above and the demo. No rule is left to a check at run time.
+Also only tested: the messages of the failures, that a comparison's outcomes are the same under every rule, that a schedule is as quick 7,000 years on, that a period of one or two days would have renewals share a Monday, the examples above and the demo. No rule is left to a check at run time.
 
 The laws about several calls are in proved.stet. The tests also compare adding, finding a period, comparing and schedules with a model that walks the calendar.
