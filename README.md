@@ -46,6 +46,8 @@ A `Period` is three Ints, `months`, `days` and `seconds`, and each has its own s
 Dates are std's `time.Date`: Gregorian, in the years 0 to 9999. A day is always 86,400 seconds, with no time zones. To keep a local time across a clock change, add to the local date, and convert it afterward.
 
 ## Month-end rules
+A month-end rule says what happens when the month that's reached is too short for the starting day. There's no default, so you always choose one.
+
 | Rule | A month after 2027-01-31 | A month after 2027-02-28 |
 |-|-|-|
 | `:clamp` | 2027-02-28 | 2027-03-28 |
@@ -151,7 +153,7 @@ These hold for every period, date, month-end rule and price.
 **Comparing**
 - When comparison says shorter, equal or longer, no starting date or moment shows otherwise. Days up to the 28th are never refused, so there's always a start that shows it.
 - When it says that the order depends on the start, its two dates show the two different outcomes that it states. Those are the extremes, so if they're shorter and equal, no start gives longer.
-- From those two dates, both periods end in the years 0 to 9999, unless the start and the ends span more than 9,600 years. `compare_from` works even then.
+- From those two dates, both periods end in the years 0 to 9999, unless the start and the ends span more than 9,600 years. Past that, they needn't be dates that the periods can be added to, even if there are such dates, but `compare_from` still shows their outcomes.
 - `compare_from` gives the order in which the two periods end.
 
 **Schedules**
