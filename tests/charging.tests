@@ -25,6 +25,12 @@ test "a skipped renewal isn't charged for" {
   expect cost(monthly("2027-01-29", :refuse), "2027-01-29", "2029-01-29", 1000) == 23_000
 }
 
+test "a cycle that lasts 400 years spreads one price over all its days" {
+  schedule = Schedule.new(date("2000-02-29"), Period.of(years: 25), :refuse)
+  expect cost(schedule, "2000-02-29", "2027-01-06", 1000) == 67
+  expect cost(schedule, "2027-01-06", "2400-02-29", 1000) == 933
+}
+
 test "a charge overflows only if it doesn't fit itself" {
   (least, most) = (Int.min_value(), Int.max_value())
   expect monthly_cost("2027-02-28", "2027-03-10", most) == 2_975_281_302_211_218_002

@@ -1,4 +1,4 @@
-import periods { Example, MonthEnd, Order, Period }
+import periods { Comparison, Example, MonthEnd, Order, Period }
 import ./model { date, walk }
 
 const month = Period { months: 1 }
@@ -22,6 +22,18 @@ fn months_against_days(months: Int, days: Int, rule: MonthEnd) -> (Order, Order)
 test "whether a month is longer than thirty days depends on the start" {
   expect month.compare(Period { days: 30 }, :clamp)
     == :depends(example("2000-01-31", :shorter), example("2000-01-01", :longer))
+}
+
+fn quarter_against(days: Int) -> Comparison {
+  Period { months: 3 }.compare(Period { days }, :clamp)
+}
+
+test quarter_against {
+  88 => :longer
+  89 => :depends(example("2001-01-31", :equal), example("2000-01-01", :longer))
+  90 => :depends(example("2001-01-31", :shorter), example("2000-01-01", :longer))
+  92 => :depends(example("2000-01-01", :shorter), example("2000-03-01", :equal))
+  93 => :shorter
 }
 
 test months_against_days {

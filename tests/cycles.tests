@@ -25,6 +25,12 @@ test "a cycle runs on through skipped renewals" {
   expect cycle(leap_days, "2104-02-28") == "0: 2096-02-29 to 2104-02-29, 2920 of 2921"
 }
 
+test "skipped renewals can make a cycle last 400 years" {
+  schedule = Schedule.new(date("2000-02-29"), Period.of(years: 25), :refuse)
+  expect next(schedule, "2000-02-29") == "16 on 2400-02-29"
+  expect cycle(schedule, "2027-01-06") == "0: 2000-02-29 to 2400-02-29, 9808 of 146097"
+}
+
 fn quarter_of_march_1(rule: MonthEnd) -> Text {
   cycle(Schedule.new(date("2026-11-30"), Period { months: 3 }, rule), "2027-03-01")
 }

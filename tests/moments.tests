@@ -24,6 +24,21 @@ test "a month counts only once its time of day is reached" {
     == Period { days: -30, seconds: -86_399 }
 }
 
+test "a moment's month ends are UTC's, so a month can end days before the local date's does" {
+  month = Period { months: 1 }
+  start = at("2027-03-01T08:00:00+09:00")
+  expect month.add_to_moment(start, :clamp) == at("2027-03-28T23:00:00Z")
+  expect month.add_to(date("2027-03-01"), :clamp) == date("2027-04-01")
+  expect Period.between_moments(start, at("2027-04-01T08:00:00+09:00"), :clamp)
+    == Period { months: 1, days: 3 }
+}
+
+test "a moment's day in UTC can be refused, though its local date isn't" {
+  month = Period { months: 1 }
+  expect month.add_to_moment(at("2027-01-28T20:00:00-05:00"), :refuse) fails :no_such_day
+  expect month.add_to(date("2027-01-28"), :refuse) == date("2027-02-28")
+}
+
 // The months, days and seconds under each rule, in the order clamp, keep_end, first_of_next, spill,
 // refuse.
 fn counts_between(start: Str, end: Str) -> Text {

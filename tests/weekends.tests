@@ -38,11 +38,24 @@ test cost_from_the_15th {
   "2027-06-01", "2027-06-15" => 483
 }
 
+test "a credit goes by the moved dates, and is rounded toward zero" {
+  schedule = from_the_15th()
+  expect cost(schedule, "2027-04-15", "2027-05-15", -1000) == -937
+  expect cost(schedule, "2027-05-15", "2027-05-17", -1000) == -63
+  expect cost(schedule, "2027-05-15", "2027-06-01", -1000) == -580
+}
+
 test "a renewal may move into the next month" {
   schedule = monthly("2027-01-31", :clamp).off_weekends()
   expect listed(schedule, "2027-01-01", "2027-05-01")
     == "0 on 2027-01-31, 1 on 2027-03-01, 2 on 2027-03-31, 3 on 2027-04-30"
   expect cycle(schedule, "2027-01-31") == "0: 2027-01-31 to 2027-03-01, 0 of 29"
+}
+
+test "under :keep_end, the renewal after a moved one is back on a month's last day" {
+  expect listed(monthly("2027-04-30", :keep_end).off_weekends(), "2027-04-30", "2027-12-01")
+    == "0 on 2027-04-30, 1 on 2027-05-31, 2 on 2027-06-30, 3 on 2027-08-02, "
+      + "4 on 2027-08-31, 5 on 2027-09-30, 6 on 2027-11-01, 7 on 2027-11-30"
 }
 
 test "a refused renewal is still skipped" {
