@@ -13,6 +13,9 @@ part parts/between
 part parts/moments
 part parts/comparing
 part parts/schedules
+part parts/renewals
+part parts/weekends
+part parts/cycles
 part parts/charging
 part parts/terms
 part parts/schedule_terms
