@@ -7,22 +7,26 @@ const last_date = Date { year: 9999, month: 12, day: 31 }
 // One of a schedule's dates. Renewal 0 is the first date.
 pub data Renewal { number: Int, date: Date }
 
-// Returns how many periods of average length fit from the first date to `date`, so that no search
-// has to walk there. Renewals with lower numbers are before `date`, and those from two higher on
-// are after it.
-fn Schedule.estimate(self, date: Date) -> Int {
-  claim 0 <= result <= max(0, time.epoch_day(date) - time.epoch_day(@first))
-  claim every number in 0..result { @day_of(number) < time.epoch_day(date) }
+// The renewal numbers from `low` up to, but not including, `high`.
+data NumberRange { low: Int, high: Int }
+
+// Returns the only numbers whose renewals could be on `date`. Lower ones are before it, and higher
+// ones are after it. Each search starts from these, so that none has to walk from the first date.
+fn Schedule.numbers_near(self, date: Date) -> NumberRange {
+  claim 0 <= result.low <= max(0, time.epoch_day(date) - time.epoch_day(@first))
+  claim result.high == result.low + 2
+  claim every number in 0..result.low { @day_of(number) < time.epoch_day(date) }
   claim every number: Int {
-    if number >= result + 2 { @day_of(number) > time.epoch_day(date) }
+    if number >= result.high { @day_of(number) > time.epoch_day(date) }
   }
 
   average = i128(@period.months) * seconds_per_average_month + @period.fixed_seconds()
   elapsed = i128(max(time.days_between(@first, date), 0)) * seconds_per_day
   count = elapsed / average
 
-  // A renewal strays from its average by less than one period, even if it waits for Monday, which
-  // is why there's a margin of one renewal on each side.
+  // If all months were the same length, `date` would be between renewals `count` and `count + 1`. A
+  // renewal strays from its average by less than one period, even if it waits for Monday, so only
+  // those two can be on either side of `date`.
   proof renewal_is_near_average(self, count + 2)
   proof renewal_is_near_average(self, count - 1)
   prove average * count <= elapsed < average * count + average
@@ -30,7 +34,7 @@ fn Schedule.estimate(self, date: Date) -> Int {
     renewals_are_in_order(self, number, count - 1)
   }
 
-  Int(count)
+  NumberRange { low: Int(count), high: Int(count) + 2 }
 }
 
 // Returns the first renewal that's strictly after `date`. It fails only with `:out_of_range`.
@@ -45,7 +49,7 @@ pub fn Schedule.next_renewal(self, date: Date) -> Renewal fails ScheduleError {
 
   claim terminates
 
-  for number in @estimate(date)..@estimate(last_date) + 2 {
+  for number in @numbers_near(date).low..@numbers_near(last_date).high {
     invariant every earlier in 0..number {
       if @renews(earlier) and is_in_range(@day_of(earlier)) {
         @day_of(earlier) <= time.epoch_day(date)
@@ -86,7 +90,7 @@ pub fn Schedule.renewals(self, from: Date, to: Date) -> List<Renewal> fails Sche
   if to < from { fail :backward }
 
   var found = List<Renewal>()
-  for number in @estimate(from)..@estimate(to) + 2 {
+  for number in @numbers_near(from).low..@numbers_near(to).high {
     invariant every renewal in found { renewal.number < number }
     invariant every earlier: Int {
       if earlier < number and @renews_in(earlier, from, to) {
@@ -113,7 +117,7 @@ fn Schedule.latest_renewal(self, date: Date) -> Renewal {
   }
 
   proof starts_on_the_first_date(self)
-  for number in reverse 1..@estimate(date) + 2 {
+  for number in reverse 1..@numbers_near(date).high {
     invariant every later: Int {
       if later >= number and @renews(later) { @day_of(later) > time.epoch_day(date) }
     }
