@@ -63,7 +63,7 @@ The two examples in `:depends` show the two extreme outcomes, with the shorter o
 
 An example is one date with that outcome, and not the date on which the lengths differ most. To try it, call `compare_from`, or add both periods to it. If a period has part of a day, add them to its `start_of_day()`.
 
-The answer is exact. Periods with the same months, or whose average lengths are more than 8 days apart, are compared at once. Others take a search of the calendar's 400-year cycle, which is about a millisecond at most.
+The answer is exact. Periods with the same months, or whose average lengths are more than 8 days apart, are compared at once. Others take a search of 400 years, after which the calendar repeats. That takes about a millisecond at most.
 
 ## Schedules
 A `Schedule` has a first date, a period and a month-end rule. Here a customer cancels partway through a cycle, and is refunded the rest of it.
@@ -175,7 +175,7 @@ Where the proofs stop:
 - They rely on the claims of std's `time`, and take it that memory doesn't run out.
 - If the months lead outside the years 0 to 9999, there's no Date to check them against. There they're proved to follow parts/terms.stet, which carries the same calendar and rules on without end.
 - Where `times` overflows, there's no multiple to check a renewal against. There it's proved to follow parts/schedule_terms.stet, which multiplies without a limit.
-- A comparison looks for examples from the year 2000 on, and shifts one by whole 400-year cycles if a period would end out of range. The shift is proved to be as small as it can be. Which dates it picks is only tested.
+- A comparison looks for examples from the year 2000 on, and shifts one by a multiple of 400 years if a period would end out of range. The shift is proved to be as small as it can be. Which dates it picks is only tested.
 - The limits on the two searches count tries, and not time. The time of a comparison and that of a schedule's longest charge were only measured.
 
 Also only tested: the messages of the failures, that a comparison's outcomes are the same under every rule, that a schedule is as quick 7,000 years on, that a period of one or two days would have renewals share a Monday, the examples above and the demo. No rule is left to a check at run time.

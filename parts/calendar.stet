@@ -2,11 +2,11 @@
 
 part of periods
 
-// The Gregorian calendar repeats every 400 years.
-const years_per_cycle = 400
-const months_per_cycle = 4800
-const days_per_cycle = 146_097
-const seconds_per_cycle = days_per_cycle * seconds_per_day
+// The Gregorian calendar repeats every 400 years, which are called an era here.
+const years_per_era = 400
+const months_per_era = 4800
+const days_per_era = 146_097
+const seconds_per_era = days_per_era * seconds_per_day
 
 // The ends of the years 0 to 9999, in seconds since 1970.
 const first_second = time.min_millis / 1000
@@ -35,11 +35,11 @@ fn days_in_months(start: Date, months: Int, rule: MonthEnd) -> i128? {
     days == day_after(start, months, rule) - time.epoch_day(start)
   }
 
-  // With whole cycles taken out of both the start and the months, a Date can hold the end.
-  cycles = months.floor_div(months_per_cycle)
-  from = Date { ..start, year: start.year % years_per_cycle }
+  // With whole eras taken out of both the start and the months, a Date can hold the end.
+  eras = months.floor_div(months_per_era)
+  from = Date { ..start, year: start.year % years_per_era }
   clamped =
-    from.plus_months(months.floor_mod(months_per_cycle)) else panic("it's before the year 800")
+    from.plus_months(months.floor_mod(months_per_era)) else panic("it's before the year 800")
   missing_days = from.day - clamped.day
 
   days_past_clamped = match rule {
@@ -54,8 +54,8 @@ fn days_in_months(start: Date, months: Int, rule: MonthEnd) -> i128? {
   proof agrees_with_std(from)
   proof agrees_with_std(clamped)
   proof calendar_repeats(month_number(from), start.year / 400)
-  proof calendar_repeats(month_number(clamped), start.year / 400 + cycles)
-  i128(cycles) * days_per_cycle + time.days_between(from, clamped) + days_past_clamped
+  proof calendar_repeats(month_number(clamped), start.year / 400 + eras)
+  i128(eras) * days_per_era + time.days_between(from, clamped) + days_past_clamped
 }
 
 fn days_left_in_month(date: Date) -> Int { time.days_in_month(date.year, date.month) - date.day }

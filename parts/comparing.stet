@@ -69,7 +69,7 @@ fn from_every_start(order: Order) -> Comparison {
   }
 }
 
-const seconds_per_average_month = seconds_per_cycle / months_per_cycle
+const seconds_per_average_month = seconds_per_era / months_per_era
 
 // The time between two periods' ends is always this close to its average. Uneven months and leap
 // years account for less than 5 days, and a month-end rule for up to 3.
@@ -116,7 +116,7 @@ fn Period.extremes(self, other: Period, rule: MonthEnd) -> (Example, Example) {
   var low = Example { start, order: first_order }, high = low
   spec var tried = 0
 
-  while start.year < first_sample_year + years_per_cycle {
+  while start.year < first_sample_year + years_per_era {
     decreases 31 * (12 * 10_000 - month_number(start)) - start.day
 
     // It tries at most five days of each month, for 400 years.
@@ -160,21 +160,21 @@ fn next_sample(date: Date) -> Date {
   date.with_day(1).plus_months(1) else panic("it's before the year 9999")
 }
 
-// Moves an example by as few whole cycles as will let both periods end in the years 0 to 9999, so
+// Moves an example by as few whole eras as will let both periods end in the years 0 to 9999, so
 // that a caller can try it by adding them. If no move will, it stays where it is.
 fn Example.with_room(self, a: Period, b: Period, rule: MonthEnd) -> Example {
   proved require @shows(a, b, rule)
   claim result.order == @order and result.shows(a, b, rule) and result.has_room(a, b, rule)
   claim result == self
-    or is_whole_cycles_from(@start, result.start) and can_try(a, b, result.start, rule)
+    or is_whole_eras_from(@start, result.start) and can_try(a, b, result.start, rule)
   claim every other: Date {
-    if is_whole_cycles_from(@start, other) and can_try(a, b, other, rule) {
+    if is_whole_eras_from(@start, other) and can_try(a, b, other, rule) {
       can_try(a, b, result.start, rule)
         and (result.start.year - @start.year).abs() <= (other.year - @start.year).abs()
     }
   } by {
-    same_length_a_cycle_apart(a, @start, other, rule)
-    same_length_a_cycle_apart(b, @start, other, rule)
+    same_length_an_era_apart(a, @start, other, rule)
+    same_length_an_era_apart(b, @start, other, rule)
   }
 
   a_length = a.seconds_from(@start, rule) else panic("an example isn't refused")
@@ -183,15 +183,15 @@ fn Example.with_room(self, a: Period, b: Period, rule: MonthEnd) -> Example {
   room_before = begins + min(0, min(a_length, b_length)) - first_second
   room_after = last_second - begins - max(0, max(a_length, b_length))
 
-  fewest_cycles = -room_before.floor_div(seconds_per_cycle)
-  most_cycles = room_after.floor_div(seconds_per_cycle)
-  if fewest_cycles > most_cycles { return self }
+  fewest_eras = -room_before.floor_div(seconds_per_era)
+  most_eras = room_after.floor_div(seconds_per_era)
+  if fewest_eras > most_eras { return self }
 
-  cycles = i128(0).clamp(fewest_cycles, most_cycles)
-  proof moves_by_cycles(@start, cycles)
-  start = Date { ..@start, year: @start.year + Int(cycles) * years_per_cycle }
-  proof same_length_a_cycle_apart(a, @start, start, rule)
-  proof same_length_a_cycle_apart(b, @start, start, rule)
+  eras = i128(0).clamp(fewest_eras, most_eras)
+  proof moves_by_eras(@start, eras)
+  start = Date { ..@start, year: @start.year + Int(eras) * years_per_era }
+  proof same_length_an_era_apart(a, @start, start, rule)
+  proof same_length_an_era_apart(b, @start, start, rule)
   Example { start, order: @order }
 }
 

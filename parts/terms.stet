@@ -106,9 +106,14 @@ pub spec fn Example.has_room(self, a: Period, b: Period, rule: MonthEnd) -> Bool
   latest - earliest > 24 * 146_097 * 86_400 or can_try(a, b, @start, rule)
 }
 
-// Whether two dates are at the same place in the calendar's 400-year cycle.
-pub spec fn is_whole_cycles_from(start: Date, other: Date) -> Bool {
+// Whether two dates are at the same place in their 400-year eras.
+pub spec fn is_whole_eras_from(start: Date, other: Date) -> Bool {
   (other.year - start.year) % 400 == 0 and other.month == start.month and other.day == start.day
+}
+
+// This is the old name, which stays only because callers' own claims may use it.
+pub spec fn is_whole_cycles_from(start: Date, other: Date) -> Bool {
+  is_whole_eras_from(start, other)
 }
 
 // Whether every start that has an outcome has one from `low` to `high`.

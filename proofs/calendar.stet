@@ -13,9 +13,9 @@ pub proof fn agrees_with_std(date: Date) {
   claim month_size(month_number(date)) == time.month_length(date.year, date.month)
 }
 
-proof fn calendar_repeats(month: Int, cycles: Int) {
-  claim month_start(month + cycles * 4800) == month_start(month) + cycles * 146_097
-  claim month_size(month + cycles * 4800) == month_size(month)
+proof fn calendar_repeats(month: Int, eras: Int) {
+  claim month_start(month + eras * 4800) == month_start(month) + eras * 146_097
+  claim month_size(month + eras * 4800) == month_size(month)
 }
 
 // A month begins within a few days of where it would if all months were the same length.

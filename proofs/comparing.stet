@@ -20,7 +20,7 @@ spec fn sample_for(start: Date) -> Date {
   }
 }
 
-proof fn same_length_a_cycle_apart(period: Period, start: Date, other: Date, rule: MonthEnd) {
+proof fn same_length_an_era_apart(period: Period, start: Date, other: Date, rule: MonthEnd) {
   require (other.year - start.year) % 400 == 0 and other.month == start.month
   require other.day == start.day or other.day < 28 and start.day < 28
 
@@ -35,11 +35,11 @@ proof fn same_length_a_cycle_apart(period: Period, start: Date, other: Date, rul
   calendar_repeats(month_number(start) + period.months, (other.year - start.year) / 400)
 }
 
-// A date that's moved by whole cycles stays in range if its day does.
-proof fn moves_by_cycles(start: Date, cycles: Int) {
-  require is_in_range(time.epoch_day(start) + cycles * 146_097)
+// A date that's moved by whole eras stays in range if its day does.
+proof fn moves_by_eras(start: Date, eras: Int) {
+  require is_in_range(time.epoch_day(start) + eras * 146_097)
 
-  claim 0 <= start.year + cycles * 400 <= 9999
+  claim 0 <= start.year + eras * 400 <= 9999
 }
 
 proof fn samples_cover_every_start(a: Period, b: Period, rule: MonthEnd, low: Order, high: Order) {
@@ -50,7 +50,7 @@ proof fn samples_cover_every_start(a: Period, b: Period, rule: MonthEnd, low: Or
   claim stays_within(a, b, rule, low, high)
 
   prove every start: Date { is_within(outcome(a, b, start, rule), low, high) } by {
-    same_length_a_cycle_apart(a, start, sample_for(start), rule)
-    same_length_a_cycle_apart(b, start, sample_for(start), rule)
+    same_length_an_era_apart(a, start, sample_for(start), rule)
+    same_length_an_era_apart(b, start, sample_for(start), rule)
   }
 }

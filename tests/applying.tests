@@ -45,8 +45,8 @@ test "an end outside the calendar is a failure" {
 test "the months may leave the calendar if the days come back" {
   expect Period { months: 1, days: -31 }.add_to(date("9999-12-31"), :clamp) == date("9999-12-31")
 
-  cycles = 1_000_000_000_000
-  there_and_back = Period { months: -4800 * cycles, days: 146_097 * cycles + 1 }
+  eras = 1_000_000_000_000
+  there_and_back = Period { months: -4800 * eras, days: 146_097 * eras + 1 }
   expect there_and_back.add_to(date("2028-02-29"), :refuse) == date("2028-03-01")
 }
 

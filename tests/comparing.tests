@@ -102,7 +102,7 @@ fn example_dates(years: Int) -> Text {
   "{low.start} {high.start}"
 }
 
-// An example is moved by as few 400-year cycles as will make room for both periods.
+// An example is moved by as few 400-year eras as will make room for both periods.
 test example_dates {
   7999  => "2000-01-30 2000-01-01"
   8000  => "1600-01-31 1600-01-01"
@@ -153,7 +153,7 @@ test "comparing agrees with the model on every day of six years" (
     == (in_order[0], in_order[in_order.size - 1])
 }
 
-type ManyMonths = Int where -5000 <= it <= 5000  // This reaches past a whole 400-year cycle.
+type ManyMonths = Int where -5000 <= it <= 5000  // This reaches past a whole 400-year era.
 
 test "leaving out the refused starts hides no outcome that another rule has" (
   months: ManyMonths,
