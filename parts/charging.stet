@@ -23,10 +23,12 @@ pub fn Schedule.charge(self, from: Date, to: Date, price: Int) -> Int fails Sche
 
   if to < from { fail :backward }
   first_day = if from < @first { @first } else { from }
-  proof cost_is_a_difference(self, 3_652_425, time.epoch_day(from), time.epoch_day(to), price)
-  proof nothing_accrues_early(self, 3_652_425, time.epoch_day(from), price)
-  proof nothing_accrues_early(self, 3_652_425, time.epoch_day(first_day), price)
-  proof nothing_accrues_early(self, 3_652_425, time.epoch_day(to), price)
+
+  // The cycles below `renewal_limit` are all there are, and none costs anything by the first date.
+  proof cost_is_a_difference(self, renewal_limit, time.epoch_day(from), time.epoch_day(to), price)
+  proof nothing_accrues_early(self, renewal_limit, time.epoch_day(from), price)
+  proof nothing_accrues_early(self, renewal_limit, time.epoch_day(first_day), price)
+  proof nothing_accrues_early(self, renewal_limit, time.epoch_day(to), price)
   if to <= first_day { return 0 }
 
   // The cycle of `to` itself has none of the span's days, and may be out of range.
@@ -42,7 +44,7 @@ pub fn Schedule.charge(self, from: Date, to: Date, price: Int) -> Int fails Sche
   proof renewals_are_in_order(self, @following(closing.number), opening.number)
 
   cycles = @count_cycles(opening.number, closing.number)
-  prove (price * cycles).abs() <= (1 << 63) * 3_652_425
+  prove (price * cycles).abs() <= (1 << 63) * renewal_limit
   total = i128(price) * cycles
     - share(price, opening.days_used, opening.days)
     + share(price, closing.days_used + 1, closing.days)

@@ -40,7 +40,7 @@ fn Schedule.cycle_around(self, date: Date) -> Cycle fails ScheduleError {
   }
 
   claim if succeeds {
-    0 <= result.number < 3_652_425 and 0 <= result.days_used < result.days < 3_652_425
+    0 <= result.number < renewal_limit and 0 <= result.days_used < result.days < days_in_calendar
   }
 
   latest = @latest_renewal(date)

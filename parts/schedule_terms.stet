@@ -3,6 +3,13 @@
 
 part of periods
 
+// The days in the years 0 to 9999.
+const days_in_calendar = 3_652_425
+
+// Every renewal in the calendar has a number below this, since no two renewals share a day. So a
+// sum over the cycles with lower numbers is a sum over all of them.
+const renewal_limit = days_in_calendar
+
 // A period's days, with its seconds counted as days.
 pub spec fn Period.all_days(self) -> Int { @days + @seconds / 86_400 }
 
@@ -47,14 +54,18 @@ pub spec fn Schedule.renews_in(self, number: Int, from: Date, to: Date) -> Bool 
   @renews(number) and time.epoch_day(from) <= @day_of(number) < time.epoch_day(to)
 }
 
-// The number of the next renewal that isn't skipped. The search gives up at the number of days in
-// the calendar, since every renewal from there on is after the year 9999.
+// The number of the next renewal that isn't skipped. The search gives up at the limit, since every
+// renewal from there on is after the year 9999.
 pub spec fn Schedule.following(self, number: Int) -> Int {
-  claim result > number and (@renews(result) or result >= 3_652_425)
+  claim result > number and (@renews(result) or result >= renewal_limit)
   claim every skipped in number + 1..result { not @renews(skipped) }
-  decreases max(3_652_425 - number, 0)
+  decreases max(renewal_limit - number, 0)
 
-  if @renews(number + 1) or number + 1 >= 3_652_425 { number + 1 } else { @following(number + 1) }
+  if @renews(number + 1) or number + 1 >= renewal_limit {
+    number + 1
+  } else {
+    @following(number + 1)
+  }
 }
 
 // Whether the next renewal after `day` is after the year 9999.
@@ -99,10 +110,10 @@ pub spec fn Schedule.cost_in_cycles(self, count: Int, from: Int, to: Int, price:
     - @cost_before(last, from, price)
 }
 
-// The sum over all the cycles. The calendar has no more of them than it has days.
+// The sum over all the cycles.
 pub spec fn Schedule.exact_charge(self, from: Date, to: Date, price: Int) -> Int {
   opaque
-  @cost_in_cycles(3_652_425, time.epoch_day(from), time.epoch_day(to), price)
+  @cost_in_cycles(renewal_limit, time.epoch_day(from), time.epoch_day(to), price)
 }
 
 // Whether one of a span's days is in a cycle that ends after the year 9999.

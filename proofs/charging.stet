@@ -74,13 +74,13 @@ proof fn accrued_in_cycle(schedule: Schedule, count: Int, number: Int, day: Int,
 
 // The same, for a cycle that the code has found and its first `used` days.
 proof fn accrued_by(schedule: Schedule, cycle: Cycle, date: Date, used: Int, price: Int) {
-  require schedule.has_cycle(cycle, date), 0 <= used <= cycle.days, cycle.number < 3_652_425
+  require schedule.has_cycle(cycle, date), 0 <= used <= cycle.days, cycle.number < renewal_limit
 
   spec day = schedule.day_of(cycle.number) + used
-  claim schedule.accrued(3_652_425, day, price)
+  claim schedule.accrued(renewal_limit, day, price)
     == price * schedule.cycles_below(cycle.number) + price * used / cycle.days
 
-  accrued_in_cycle(schedule, 3_652_425, cycle.number, day, price)
+  accrued_in_cycle(schedule, renewal_limit, cycle.number, day, price)
 }
 
 proof fn all_cycles_count(schedule: Schedule, count: Int) {
@@ -132,7 +132,13 @@ pub proof fn cost_within_a_cycle(
   renewals_are_in_order(schedule, 0, next)
   time.epoch_day_round_trip(cycle.next_begins)
 
-  cost_is_a_difference(schedule, 3_652_425, time.epoch_day(cycle.begins), time.epoch_day(to), price)
+  cost_is_a_difference(
+    schedule,
+    renewal_limit,
+    time.epoch_day(cycle.begins),
+    time.epoch_day(to),
+    price,
+  )
   accrued_by(schedule, cycle, date, 0, price)
   accrued_by(schedule, cycle, date, used, price)
 }
