@@ -1,5 +1,6 @@
 import periods { DateError, MonthEnd, Period }
-import ./model { FewDays, FewMonths, date, moved, walk }
+import ./inputs { FewDays, FewMonths, add_days, date }
+import ./model { walk }
 
 // The ends under each rule, in the order clamp, keep_end, first_of_next, spill, refuse.
 fn ends(start: Str, months: Int) -> Text {
@@ -76,7 +77,7 @@ test "adding agrees with the model around the turn of a century" (
   days: FewDays,
 ) {
   first = date(each("1999-12-01", "2099-12-01"))
-  for start in first.through(moved(first, 125)) {
+  for start in first.through(add_days(first, 125)) {
     for rule in MonthEnd.all {
       if walk(start, months, days, rule) is some(end) {
         expect Period { months, days }.add_to(start, rule) == end

@@ -1,6 +1,7 @@
 import periods { MonthEnd, Period }
 import time { Date }
-import ./model { FewDays, date, moved, walk }
+import ./inputs { FewDays, add_days, date }
+import ./model { walk }
 
 fn months_and_days(start: Str, end: Str, rule: MonthEnd) -> (Int, Int) {
   period = Period.between(date(start), date(end), rule)
@@ -31,7 +32,7 @@ test "the period between any two dates leads from one to the other" (start: Date
 
 test "the period between two dates has the most months that the model allows" (distance: FewDays) {
   for start in date("2027-12-25").through(date("2028-05-05")) {
-    end = moved(start, distance)
+    end = add_days(start, distance)
     for rule in MonthEnd.all {
       var expected = Period { days: distance }
       for count in 1..=5 {

@@ -1,5 +1,7 @@
 import periods { MonthEnd, Period, Schedule }
-import ./model { cost, date, first_dates, monthly, moved, plans, walk_charge, walk_renewals }
+import ./calls { cost, monthly, schedule_for }
+import ./inputs { add_days, date, first_dates, plans }
+import ./model { walk_charge, walk_renewals }
 
 type Offset = Int where -40 <= it <= 3500
 
@@ -73,16 +75,16 @@ test "the whole calendar can be charged for" {
 test "charging for each day in turn adds up to the price" (price: Int) {
   schedule = monthly("2027-01-31", :refuse)
   days = date("2027-01-31").through(date("2027-03-30"))
-  expect days.sum(day => schedule.charge(day, moved(day, 1), price)) == price
+  expect days.sum(day => schedule.charge(day, add_days(day, 1), price)) == price
 }
 
 test "charges agree with the model" (a: Offset, b: Offset, price: Int) {
   first = date(each(first_dates))
-  (from, to) = (moved(first, min(a, b)), moved(first, max(a, b)))
+  (from, to) = (add_days(first, min(a, b)), add_days(first, max(a, b)))
 
   for plan in plans {
     for rule in MonthEnd.all {
-      schedule = plan.schedule(first, rule)
+      schedule = schedule_for(first, plan, rule)
       renewals = walk_renewals(first, plan, rule, to)
       if Int.of(walk_charge(renewals, from, to, price)) is some(expected) {
         expect schedule.charge(from, to, price) == expected

@@ -1,5 +1,6 @@
 import periods { Comparison, Example, MonthEnd, Order, Period }
-import ./model { date, walk }
+import ./inputs { date }
+import ./model { walk }
 
 const month = Period { months: 1 }
 

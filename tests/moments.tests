@@ -1,6 +1,7 @@
 import periods { MonthEnd, Period }
 import time
-import ./model { date, moved, walk }
+import ./inputs { add_days, date }
+import ./model { walk_between_moments }
 
 fn at(text: Str) -> Moment { time.parse(text) else panic("{text} isn't a moment") }
 
@@ -60,24 +61,6 @@ test counts_between {
   "2027-03-31T12:00:00", "2027-03-01T11:59:59" => "0,-30,-1 0,-30,-1 -1,0,-1 -1,-2,-1 0,-30,-1"
 }
 
-// The period between two moments that are under five months apart, by trying each count of months.
-fn modeled_period(start: Moment, end: Moment, rule: MonthEnd) -> Period {
-  day = time.date(start)
-  time_of_day = start - day.start_of_day()
-  var months = 0, rest = end - start
-  for count in 1..=5 {
-    tried = if end < start { -count } else { count }
-    reached_day = walk(day, tried, 0, rule) else continue
-    reached = reached_day.start_of_day() + time_of_day
-    if start <= reached <= end or end <= reached <= start {
-      months = tried
-      rest = end - reached
-    }
-  }
-
-  Period { months, days: rest / 24h, seconds: rest % 24h / 1s }
-}
-
 // The starts are the days around two month ends. The ends are on every nearby day, at the start's
 // time and a second to each side, since that's where a month begins to count.
 test "the period between two moments has the most months that the model allows" {
@@ -86,11 +69,11 @@ test "the period between two moments has the most months that the model allows" 
   time_of_day = each(0s, 24h - 1us)
   for month in ["01", "02"] {
     for offset in 0..6 {
-      start = moved(date("{year}-{month}-27"), offset).start_of_day() + time_of_day
+      start = add_days(date("{year}-{month}-27"), offset).start_of_day() + time_of_day
       for days in -65..=65 {
         for seconds in -1..=1 {
           end = start + days * 24h + seconds * 1s
-          expect Period.between_moments(start, end, rule) == modeled_period(start, end, rule)
+          expect Period.between_moments(start, end, rule) == walk_between_moments(start, end, rule)
         }
       }
     }
