@@ -1,15 +1,14 @@
 // A program that uses the package. It bills a subscription that began on a month's last day, and
 // then asks whether a monthly plan is longer than some plans that are counted in days.
-import periods { Comparison, MonthEnd, Period }
+import periods { Comparison, MonthEnd, Period, Renewal, Schedule }
 import time { Date }
 
 const monthly = Period { months: 1 }
 
-// Each renewal is counted from the first day. Adding a month to the previous renewal would let
-// February pull all the later ones back to the 28th.
-fn renewal(began: Date, number: Int, rule: MonthEnd) -> Text {
-  period = monthly.times(number)
-  "{period.add_to(began, rule)}" catch :no_such_day { "(skipped)" }
+// Under `:refuse`, a schedule skips some renewals, so their numbers aren't in its list.
+fn renewal_text(renewals: [Renewal], number: Int) -> Text {
+  renewal = renewals.first_where(it => it.number == number) else return "(skipped)"
+  "{renewal.date}"
 }
 
 fn describe(comparison: Comparison) -> Text {
@@ -23,13 +22,15 @@ fn describe(comparison: Comparison) -> Text {
 
 fn main() {
   began = Date { year: 2027, month: 1, day: 31 }
+  canceled = Date { year: 2027, month: 6, day: 10 }
+
   Console.print("Monthly renewals from {began}:")
   for rule in MonthEnd.all {
-    renewals = [1, 2, 3].map(number => renewal(began, number, rule).pad_start(12))
-    Console.print("  {rule.name.pad_end(13)}{renewals.join("")}")
+    renewals = Schedule.new(began, monthly, rule).renewals(began, canceled)
+    columns = [1, 2, 3].map(number => renewal_text(renewals, number).pad_start(12))
+    Console.print("  {rule.name.pad_end(13)}{columns.join("")}")
   }
 
-  canceled = Date { year: 2027, month: 6, day: 10 }
   used = Period.between(began, canceled, :clamp)
   Console.print("\nCanceled on {canceled}, after {used.months} months and {used.days} days.")
 
