@@ -119,7 +119,7 @@ test "periods that are longer than the calendar still get examples" {
   expect a.compare(b, :clamp) == month.compare(Period { days: 30 }, :clamp)
 }
 
-// NOTES.md asks whether these should be dates that the periods can be added to.
+// Past 9,600 years, the examples needn't be dates that the periods can be added to.
 test "examples still show their outcomes when the periods go back more than 9,600 years" {
   a = Period.of(years: -9601, months: 1)
   b = Period.of(years: -9601, days: 30)

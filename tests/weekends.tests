@@ -92,14 +92,14 @@ test "a period of one or two days can't keep off weekends" {
     == "to keep off weekends, a schedule's period has to be at least 3 days"
 }
 
-test "a period of three days can, and leaves a cycle at least one" {
+test "a schedule of three days can keep off weekends, and its shortest cycle still has a day" {
   period = each(Period { days: 3 }, Period.of(hours: 72), Period.of(days: 1, hours: 48))
   schedule = Schedule.new(date("2027-01-06"), period, :clamp).off_weekends()
   expect cycle_text(schedule, "2027-01-11") == "1: 2027-01-11 to 2027-01-12, 0 of 1"
   expect cost(schedule, "2027-01-11", "2027-01-12", 1000) == 1000
 }
 
-test "a period is refused just when its renewals would share a date" {
+test "keeping off weekends fails just when two renewals would share a date" {
   first = add_days(date("2027-01-25"), each(0..7))
   plan = Plan { months: each(0, 1), days: each(1..=15), keeps_off_weekends: true }
   all = walk_renewals(first, plan, :clamp, add_days(first, 400))
@@ -125,7 +125,7 @@ test "every renewal in the calendar is kept, on a weekday of its own, and charge
 }
 
 // The calendar begins on a Saturday, and ends on a Friday.
-test "the limits are those of any other schedule" {
+test "a schedule that keeps off weekends has the same limits as any other" {
   weekly = Schedule.new(date("0000-01-01"), Period.of(weeks: 1), :clamp).off_weekends()
   expect next_renewal_text(weekly, "0000-01-01") == "1 on 0000-01-10"
   expect next_renewal_text(weekly, "9999-12-26") == "521774 on 9999-12-27"
