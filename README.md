@@ -43,7 +43,7 @@ A `Period` is three Ints, `months`, `days` and `seconds`, and each has its own s
 | `a.compare(b, rule)` | Answers `:shorter`, `:equal`, `:longer` or `:depends(low, high)` | |
 | `a.compare_from(b, date, rule)` | Answers `:shorter`, `:equal` or `:longer`, for one start | `:no_such_day` |
 
-Dates are std's `time.Date`: Gregorian, in the years 0 to 9999. A day is always 86,400 seconds, with no time zones. To keep a local time across a clock change, add to the local date, and convert it afterward.
+Dates are std's `time.Date`: Gregorian, in the years 0 to 9999. A day is always 86,400 seconds, with no time zones.
 
 ## Month-end rules
 A month-end rule says what happens when the month that's reached is too short for the starting day. There's no default, so you always choose one.
@@ -105,7 +105,7 @@ Apart from `PeriodTooShort`, these failures are the cases of `ScheduleError`. If
 - **A cycle** runs from one renewal up to, but not including, the next that isn't skipped. It has the number of the renewal that begins it. Before the first date, `cycle_of` returns none, and the next renewal is renewal 0.
 - **A span** has the days from `from` up to, but not including, `to`. It may be empty, but it's `:backward` if `to` is before `from`.
 - **A charge** is the sum over the cycles that the span has days in. The first d days of a cycle of L days cost price × d ÷ L, rounded toward zero. **This is the only rounding in the package.** Later days cost the difference between two such amounts, so no cent is lost. Days before the first date are free, and a negative price is a credit.
-- **Limits.** `next_renewal` and `cycle_of` are `:out_of_range` when the next renewal is after the year 9999. So is a charge, if any of its days is in a cycle that ends at such a renewal. It's an `:overflow` only if the charge itself doesn't fit in an Int.
+- **The calendar ends with the year 9999.** `next_renewal` and `cycle_of` are `:out_of_range` when the next renewal is after that. So is a charge, if any of its days is in a cycle that ends at such a renewal. It's an `:overflow` only if the charge itself doesn't fit in an Int.
 
 A next renewal, a cycle, and a list or a charge for a short span are as quick 7,000 years after the first date as in its first year. A charge for a long span is too, unless `:refuse` may skip renewals. Then it counts them, which takes a few milliseconds for the whole calendar.
 
@@ -135,7 +135,12 @@ fn main() {
 - Each renewal is found as above, from the first date and under the month-end rule. If it's on a Saturday or a Sunday, it then moves to the Monday after, even if that's in the next month. There are no holidays.
 - A moved renewal keeps its number, and doesn't shift the later ones. Renewal 0 never moves, and a refused renewal is still skipped.
 - Next renewals, cycles, lists and charges all go by the moved dates, with the same limits and speed as for any other schedule.
-- **A period of one or two days fails with `PeriodTooShort`.** Its renewals would share a Monday, and the cycles between them would be empty. Every longer period works.
+
+## Limits
+- **A moment's month ends are UTC's,** so a local renewal can be days off, even with no clock change. Under `:clamp`, a month after 2027-03-01T08:00:00+09:00 is March 29 in that zone, and not April 1, because it starts on February 28 in UTC. Under `:refuse`, a month after 2027-01-28T20:00:00-05:00 fails with `:no_such_day`. Whenever the customer's calendar matters, use their local date, and convert the answer afterward.
+- **The package promises no JSON form.** For a Period inside your own record, `json.decode` silently skips names such as `years` and `weeks`, and `json.decode_strict` refuses them.
+- **A schedule of one or two days can't keep off weekends,** and asking it to fails with `PeriodTooShort`. Its renewals would share a Monday, and skipping them would drop bills silently. Every longer period works.
+- **A pattern that takes a Schedule apart should end with `..`,** as in `Schedule { first, period, rule, .. } = plan`. Otherwise it stops compiling when Schedule gains a field.
 
 ## What's proved
 These hold for every period, date, month-end rule and price.
