@@ -1,72 +1,10 @@
 # periods
-A Stet package for lengths of time in months, days and seconds, with explicit month-end rules and a comparison that admits when the order depends on the starting date. It also has billing schedules, which find renewals and cycles, and charge for part of a cycle.
+This is a Stet package for programs that bill or remind by the calendar, such as those for subscriptions and rentals. It works out when a customer renews, which billing cycle a date is in, and what part of a cycle costs.
 
-Add it to your program with `stet add PATH/TO/THIS/FOLDER calendar/periods`.
+Months vary in length, so a *period* keeps its months, days and seconds apart, and you choose what happens at the end of a short month. A *schedule* repeats a period from a first date. You can also add a period to a date, find the period between two dates, and ask whether one period is longer than another.
 
-```stet
-import calendar/periods { Period }
-import time { Date }
-
-fn main() {
-  month = Period { months: 1 }
-  start = Date { year: 2027, month: 1, day: 31 }
-
-  // Count each renewal from the start, so that February doesn't shorten the later ones.
-  Console.print("{month.times(1).add_to(start, :clamp)}")  // 2027-02-28
-  Console.print("{month.times(2).add_to(start, :clamp)}")  // 2027-03-31
-
-  used = Period.between(start, Date { year: 2027, month: 6, day: 10 }, :clamp)
-  Console.print("{used.months} months, {used.days} days")  // 4 months, 10 days
-
-  // Is one month longer than thirty days?
-  if month.compare(Period { days: 30 }, :clamp) is :depends(low, high) {
-    Console.print("{low.order} from {low.start}")  // shorter from 2000-01-31
-    Console.print("{high.order} from {high.start}")  // longer from 2000-01-01
-  }
-}
-```
-
-demo/main.stet is a longer example, which `stet build demo/main.stet -o tmp/demo` builds.
-
-## Calls
-A `Period` is three Ints, `months`, `days` and `seconds`, and each has its own sign. `==` compares those counts, and `compare` compares lengths.
-
-| Call | What it does | It can fail with |
-|-|-|-|
-| `Period.of(years: 1, hours: 2)` | Makes a period from years, months, weeks, days, hours, minutes and seconds | `Overflow` |
-| `a.plus(b)`, `a.minus(b)`, `a.negated()`, `a.times(n)` | Works on each count separately | `Overflow` |
-| `a.simplified()` | Moves whole days out of the seconds, and gives those two one sign | `Overflow` |
-| `a.add_to(date, rule)` | Adds the months, then the days, then the seconds | `:no_such_day`, `:out_of_range`, `:part_of_a_day` |
-| `a.add_to_moment(moment, rule)` | The same for a Moment, in UTC | `:no_such_day`, `:out_of_range` |
-| `Period.between(start, end, rule)` | Finds the most months that don't pass `end`, and the days that are left | |
-| `Period.between_moments(start, end, rule)` | The same for Moments, with seconds. Call `round_down(1s)` on a clock's moments first | `:out_of_range`, `:part_of_a_second` |
-| `a.compare(b, rule)` | Answers `:shorter`, `:equal`, `:longer` or `:depends(low, high)` | |
-| `a.compare_from(b, date, rule)` | Answers `:shorter`, `:equal` or `:longer`, for one start | `:no_such_day` |
-
-Dates are std's `time.Date`: Gregorian, in the years 0 to 9999. A day is always 86,400 seconds, with no time zones.
-
-## Month-end rules
-A month-end rule says what happens when the month that's reached is too short for the starting day. There's no default, so you always choose one.
-
-| Rule | A month after 2027-01-31 | A month after 2027-02-28 |
-|-|-|-|
-| `:clamp` | 2027-02-28 | 2027-03-28 |
-| `:keep_end` | 2027-02-28 | 2027-03-31 |
-| `:first_of_next` | 2027-03-01 | 2027-03-28 |
-| `:spill` | 2027-03-03 | 2027-03-28 |
-| `:refuse` | fails with `:no_such_day` | 2027-03-28 |
-
-Short months mean that adding a period and then its negation may not lead back, and that `between(b, a)` may not be the negation of `between(a, b)`.
-
-## Comparing
-The two examples in `:depends` show the two extreme outcomes, with the shorter one first. So one month against 31 days gives `:shorter` and `:equal`, which tells you that it's never longer. Under `:refuse`, a start that's refused for either period is left out. That hides nothing, since the rule only changes the examples' dates, and not the outcomes.
-
-An example is one date with that outcome, and not the date on which the lengths differ most. To try it, call `compare_from`, or add both periods to it. If a period has part of a day, add them to its `start_of_day()`.
-
-The answer is exact. Periods with the same months, or whose average lengths are more than 8 days apart, are compared at once. Others take a search of 400 years, after which the calendar repeats. That takes about a millisecond at most.
-
-## Schedules
-A `Schedule` has a first date, a period and a month-end rule. Here a customer cancels partway through a cycle, and is refunded the rest of it.
+## Billing a customer
+Add the package to your program with `stet add PATH/TO/THIS/FOLDER calendar/periods`. Then make a schedule, and ask it for dates and charges. In this program, a monthly customer cancels partway through a cycle, and is refunded the rest of it. The comment after each print shows its output.
 
 ```stet
 import calendar/periods { Period, Schedule }
@@ -88,6 +26,22 @@ fn main() {
   Console.print("keep {kept}, refund {refund}")  // keep 322, refund 678
 }
 ```
+
+demo/main.stet is another example, which you can run with `stet run demo/main.stet`.
+
+## Month-end rules
+A month-end rule says what happens when the month that's reached is too short for the starting day. There's no default, so you always choose one.
+
+| Rule | A month after 2027-01-31 | A month after 2027-02-28 |
+|-|-|-|
+| `:clamp` | 2027-02-28 | 2027-03-28 |
+| `:keep_end` | 2027-02-28 | 2027-03-31 |
+| `:first_of_next` | 2027-03-01 | 2027-03-28 |
+| `:spill` | 2027-03-03 | 2027-03-28 |
+| `:refuse` | fails with `:no_such_day` | 2027-03-28 |
+
+## Schedules
+A `Schedule` has a first date, a period and a month-end rule. It answers four questions, about next renewals, cycles, lists of renewals and charges.
 
 | Call | What it does | It can fail with, in this order |
 |-|-|-|
@@ -136,6 +90,55 @@ fn main() {
 - A moved renewal keeps its number, and doesn't shift the later ones. Renewal 0 never moves, and a refused renewal is still skipped.
 - Next renewals, cycles, lists and charges all go by the moved dates, with the same limits and speed as for any other schedule.
 
+## Periods
+A `Period` is three Ints, `months`, `days` and `seconds`, and each has its own sign. `==` compares those counts, and `compare` compares lengths.
+
+```stet
+import calendar/periods { Period }
+import time { Date }
+
+fn main() {
+  month = Period { months: 1 }
+  start = Date { year: 2027, month: 1, day: 31 }
+
+  // Count each renewal from the start, so that February doesn't shorten the later ones.
+  Console.print("{month.times(1).add_to(start, :clamp)}")  // 2027-02-28
+  Console.print("{month.times(2).add_to(start, :clamp)}")  // 2027-03-31
+
+  used = Period.between(start, Date { year: 2027, month: 6, day: 10 }, :clamp)
+  Console.print("{used.months} months, {used.days} days")  // 4 months, 10 days
+
+  // Is one month longer than thirty days?
+  if month.compare(Period { days: 30 }, :clamp) is :depends(low, high) {
+    Console.print("{low.order} from {low.start}")  // shorter from 2000-01-31
+    Console.print("{high.order} from {high.start}")  // longer from 2000-01-01
+  }
+}
+```
+
+| Call | What it does | It can fail with |
+|-|-|-|
+| `Period.of(years: 1, hours: 2)` | Makes a period from years, months, weeks, days, hours, minutes and seconds | `Overflow` |
+| `a.plus(b)`, `a.minus(b)`, `a.negated()`, `a.times(n)` | Works on each count separately | `Overflow` |
+| `a.simplified()` | Moves whole days out of the seconds, and gives those two one sign | `Overflow` |
+| `a.add_to(date, rule)` | Adds the months, then the days, then the seconds | `:no_such_day`, `:out_of_range`, `:part_of_a_day` |
+| `a.add_to_moment(moment, rule)` | The same for a Moment, in UTC | `:no_such_day`, `:out_of_range` |
+| `Period.between(start, end, rule)` | Finds the most months that don't pass `end`, and the days that are left | |
+| `Period.between_moments(start, end, rule)` | The same for Moments, with seconds. Call `round_down(1s)` on a clock's moments first | `:out_of_range`, `:part_of_a_second` |
+| `a.compare(b, rule)` | Answers `:shorter`, `:equal`, `:longer` or `:depends(low, high)` | |
+| `a.compare_from(b, date, rule)` | Answers `:shorter`, `:equal` or `:longer`, for one start | `:no_such_day` |
+
+Dates are std's `time.Date`: Gregorian, in the years 0 to 9999. A day is always 86,400 seconds, with no time zones.
+
+Short months mean that adding a period and then its negation may not lead back, and that `between(b, a)` may not be the negation of `between(a, b)`.
+
+## Comparing
+The two examples in `:depends` show the two extreme outcomes, with the shorter one first. So one month against 31 days gives `:shorter` and `:equal`, which tells you that it's never longer. Under `:refuse`, a start that's refused for either period is left out. That hides nothing, since the rule only changes the examples' dates, and not the outcomes.
+
+An example is one date with that outcome, and not the date on which the lengths differ most. To try it, call `compare_from`, or add both periods to it. If a period has part of a day, add them to its `start_of_day()`.
+
+The answer is exact. Periods with the same months, or whose average lengths are more than 8 days apart, are compared at once. Others take a search of 400 years, after which the calendar repeats. That takes about a millisecond at most.
+
 ## Limits
 - **A moment's month ends are UTC's,** so a local renewal can be days off, even with no clock change. Under `:clamp`, a month after 2027-03-01T08:00:00+09:00 is March 29 in that zone, and not April 1, because it starts on February 28 in UTC. Under `:refuse`, a month after 2027-01-28T20:00:00-05:00 fails with `:no_such_day`. Whenever the customer's calendar matters, use their local date, and convert the answer afterward.
 - **The package promises no JSON form.** For a Period inside your own record, `json.decode` silently skips names such as `years` and `weeks`, and `json.decode_strict` refuses them.
@@ -143,7 +146,22 @@ fn main() {
 - **A pattern that takes a Schedule apart should end with `..`,** as in `Schedule { first, period, rule, .. } = plan`. Otherwise it stops compiling when Schedule gains a field.
 
 ## What's proved
-These hold for every period, date, month-end rule and price.
+The compiler proves these promises for every period, date, month-end rule and price.
+
+**Charges**
+- A whole cycle costs exactly its price. Wherever a span that has a charge is cut in two, both parts have one, and they add up to it.
+- A charge never has the opposite sign to its price. At a price of zero or more, the refund for the rest of a cycle that `cycle_of` found never fails, and is never more than the price.
+- A charge is the sum described under [Schedules](#schedules). It fails just when the span is backward, a day's cycle is out of range or the sum doesn't fit, in that order.
+
+**Renewals and cycles**
+- Renewal n is the date that you get by adding n times the period to the first date. If the schedule keeps off weekends, and only then, each one after renewal 0 moves from a weekend to the Monday after.
+- In a schedule that keeps off weekends, no renewal after the first date is on a Saturday or a Sunday. Waiting loses no renewal, and makes none early or more than two days late.
+- A span's list has all the renewals in it and no others, in order. The next renewal is the first one after the given date, and fails just when there's none by the end of 9999.
+- Every date from the first date on is in exactly one cycle, unless its next renewal is out of range. That cycle isn't empty, begins on the renewal that has its number and ends at the next, and its days are counted correctly. An earlier date has no cycle.
+- Making a schedule fails just when its period has part of a day or doesn't go forward. It keeps off weekends only if you ask, and asking fails just when the period is one or two days.
+
+**Every call**
+- No call panics, and every call above returns.
 
 **Adding and finding periods**
 - Arithmetic is exact, and fails just when a count of the answer doesn't fit in an Int.
@@ -158,31 +176,28 @@ These hold for every period, date, month-end rule and price.
 **Comparing**
 - When comparison says shorter, equal or longer, no starting date or moment shows otherwise. Days up to the 28th are never refused, so there's always a start that shows it.
 - When it says that the order depends on the start, its two dates show the two different outcomes that it states. Those are the extremes, so if they're shorter and equal, no start gives longer.
-- From those two dates, both periods end in the years 0 to 9999, unless the start and the ends span more than 9,600 years. Past that, they needn't be dates that the periods can be added to, even if there are such dates, but `compare_from` still shows their outcomes.
 - `compare_from` gives the order in which the two periods end.
 
-**Schedules**
-- Making a schedule fails just when its period has part of a day or doesn't go forward. It keeps off weekends only if you ask, and asking fails just when the period is one or two days.
-- Renewal n is the date that you get by adding n times the period to the first date. If the schedule keeps off weekends, and only then, each one after renewal 0 moves from a weekend to the Monday after.
-- In a schedule that keeps off weekends, no renewal after the first date is on a Saturday or a Sunday. Waiting loses no renewal, and makes none early or more than two days late.
-- A span's list has all the renewals in it and no others, in order. The next renewal is the first one after the given date, and fails just when there's none by the end of 9999.
-- Every date from the first date on is in exactly one cycle, unless its next renewal is out of range. That cycle isn't empty, begins on the renewal that has its number and ends at the next, and its days are counted correctly. An earlier date has no cycle.
-- A charge is the sum described under [Schedules](#schedules). It fails just when the span is backward, a day's cycle is out of range or the sum doesn't fit, in that order.
-- A whole cycle costs exactly its price. Wherever a span that has a charge is cut in two, both parts have one, and they add up to it.
-- A charge never has the opposite sign to its price. At a price of zero or more, the refund for the rest of a cycle that `cycle_of` found never fails, and is never more than the price.
-
-**Every call**
-- No call panics, and every call above returns.
+**Searches and very long periods**
 - However long the periods are, finding the period between two dates tries at most four counts of months.
 - A comparison's search tries at most 24,000 starts, and stops once it has seen both a shorter and a longer outcome. There's no search if the months are the same or the average lengths are more than 8 days apart.
+- From a comparison's two example dates, both periods end in the years 0 to 9999, unless the start and the ends span more than 9,600 years. Past that, the examples needn't be dates that the periods can be added to, even if there are such dates, but `compare_from` still shows their outcomes.
 
-Where the proofs stop:
-- They rely on the claims of std's `time`, and take it that memory doesn't run out.
+No rule is left to a check at run time. Each call's claims are at the top of its function, and the laws about several calls are in laws/.
+
+### Where the proofs stop
+- The proofs rely on the claims of std's `time`, and take it that memory doesn't run out.
 - If the months lead outside the years 0 to 9999, there's no Date to check them against. There they're proved to follow parts/terms.stet, which carries the same calendar and rules on without end.
 - Where `times` overflows, there's no multiple to check a renewal against. There it's proved to follow parts/schedule_terms.stet, which multiplies without a limit.
 - A comparison looks for examples from the year 2000 on, and shifts one by a multiple of 400 years if a period would end out of range. The shift is proved to be as small as it can be. Which dates it picks is only tested.
 - The limits on the two searches count tries, and not time. The time of a comparison and that of a schedule's longest charge were only measured.
 
-Also only tested: the messages of the failures, that a comparison's outcomes are the same under every rule, that a schedule is as quick 7,000 years on, that a period of one or two days would have renewals share a Monday, the examples above and the demo. No rule is left to a check at run time.
+## What's only tested
+These are checked by tests, and aren't proved:
+- A schedule answers as quickly 7,000 years on as in its first year.
+- Each failure has the right message.
+- A period of one or two days would have renewals share a Monday.
+- A comparison's outcomes are the same under every month-end rule.
+- The programs above and the demo print what they should.
 
-The laws about several calls are in proved.stet. The tests also compare adding, finding a period, comparing and schedules with a model that walks the calendar.
+The tests also compare adding, finding a period, comparing and schedules with a slow model that walks the calendar.
