@@ -13,7 +13,6 @@ pub proof fn months_keep_the_day(start: Date, months: Int, last: Date, rule: Mon
 
   periods.agrees_with_std(last)
   has_its_own_day(last)
-  periods.agrees_with_std(Date { ..last, day: start.day })
   has_its_own_day(Date { ..last, day: start.day })
 }
 
@@ -34,7 +33,6 @@ pub proof fn the_rule_decides_a_short_month(start: Date, months: Int, last: Date
   periods.agrees_with_std(Date { ..last, month: last.month + 1, day: 1 })
   has_its_own_day(Date { ..last, month: last.month + 1, day: 1 })
   periods.agrees_with_std(Date { ..last, month: last.month + 1, day: start.day - last.day })
-  has_its_own_day(Date { ..last, month: last.month + 1, day: start.day - last.day })
   periods.months_follow_on(periods.month_number(last))
   prove periods.month_number(start) + months == periods.month_number(last)
 }
