@@ -101,7 +101,7 @@ fn main() {
   month = Period { months: 1 }
   start = Date { year: 2027, month: 1, day: 31 }
 
-  // Count each renewal from the start, so that February doesn't shorten the later ones.
+  // Two months are added all at once, so February doesn't shorten them.
   Console.print("{month.times(1).add_to(start, :clamp)}")  // 2027-02-28
   Console.print("{month.times(2).add_to(start, :clamp)}")  // 2027-03-31
 
@@ -142,7 +142,7 @@ The answer is exact. Periods with the same months, or whose average lengths are 
 ## Limits
 - **A moment's month ends are UTC's,** so a local renewal can be days off, even with no clock change. Under `:clamp`, a month after 2027-03-01T08:00:00+09:00 is March 29 in that zone, and not April 1, because it starts on February 28 in UTC. Under `:refuse`, a month after 2027-01-28T20:00:00-05:00 fails with `:no_such_day`. Whenever the customer's calendar matters, use their local date, and convert the answer afterward.
 - **The package promises no JSON form.** For a Period inside your own record, `json.decode` silently skips names such as `years` and `weeks`, and `json.decode_strict` refuses them.
-- **A schedule of one or two days can't keep off weekends,** and asking it to fails with `PeriodTooShort`. Its renewals would share a Monday, and skipping them would drop bills silently. Every longer period works.
+- **A schedule of one or two days can't keep off weekends,** and asking it to fails with `PeriodTooShort`. Some of its renewals would share a Monday, and skipping those would drop bills silently. Every longer period works.
 - **A pattern that takes a Schedule apart should end with `..`,** as in `Schedule { first, period, rule, .. } = plan`. Otherwise it stops compiling when Schedule gains a field.
 
 ## What's proved
@@ -194,7 +194,7 @@ No rule is left to a check at run time. Each call's claims are at the top of its
 
 ## What's only tested
 These are checked by tests, and aren't proved:
-- A schedule answers as quickly 7,000 years on as in its first year.
+- A schedule answers about as quickly 7,000 years on as in its first year.
 - Each failure has the right message.
 - A period of one or two days would have renewals share a Monday.
 - A comparison's outcomes are the same under every month-end rule.
